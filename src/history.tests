@@ -1,0 +1,25 @@
+import random
+
+type Few = Int where 0 <= it <= 3
+
+fn reply(at: Minute, rank: Size, desk: Desk, seen: Version = []) -> Event {
+  Event { ticket: "T", action: :reply, at, rank, desk, number: 0, seen }
+}
+
+test "an event saw the ones that its version counts" {
+  event = reply(0, 0, 0, seen: [0, 2])
+  expect event.saw(Event { ..reply(0, 0, 1), number: 1 })
+  expect not event.saw(Event { ..reply(0, 0, 1), number: 2 })
+  expect not event.saw(event)
+}
+
+test "events are ordered by time, rank and desk, however they arrive" (
+  keys: List<(Few, Few, Few)>,
+  seed: Int,
+) {
+  expected = Set.of(keys).keys().sorted().map(((at, rank, desk)) => reply(at, rank, desk))
+  var arrivals = copy expected, rng = random.new(seed), history = History()
+  rng.shuffle(edit arrivals)
+  for event in arrivals { history.add(event) }
+  expect history.events == expected
+}

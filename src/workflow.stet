@@ -1,0 +1,50 @@
+// What a service declares about its tickets: their states, the moves between those, and priorities.
+
+// What a state means for the clock. It only runs in a running state.
+pub type Mode = running | paused | resolved
+
+pub data State { name: Text, mode: Mode }
+
+// A ticket with this priority is promised a resolution within so many working minutes.
+pub data Priority { name: Text, promise: Size }
+
+// One of the workflow's own actions, such as "pause" or "escalate".
+pub data Move { name: Text, from: List<Text>, to: State }
+
+pub data Workflow {
+  start: State,
+  after_reply: State,  // where a customer's reply takes a ticket whose clock has stopped
+} where start.mode == :running and after_reply.mode == :running
+
+// Every workflow has the first three.
+pub type Action = open(Priority) | reply | prioritize(Priority) | move(Move)
+
+pub fn Move.is_allowed_from(self, state: State) -> Bool { @from.has(state.name) }
+
+pub fn Action.runs_clock(self) -> Bool {
+  match self {
+    :reply => true
+    :move(move) => move.to.mode == :running
+    :open(_) | :prioritize(_) => false
+  }
+}
+
+pub fn Action.stops_clock(self) -> Bool { self is :move(move) and move.to.mode != :running }
+
+pub fn Action.priority(self) -> read Priority? {
+  match self {
+    :open(priority) | :prioritize(priority) => priority
+    :reply | :move(_) => none
+  }
+}
+
+pub Action is Shown {
+  fn text(self) -> Text {
+    match self {
+      :open(priority) => "open {priority.name}"
+      :reply => "reply"
+      :prioritize(priority) => "priority {priority.name}"
+      :move(move) => move.name
+    }
+  }
+}
