@@ -1,0 +1,162 @@
+// Decides which of a history's moves stand, and so which state the ticket is in after each event.
+import ./history { Event }
+import ./workflow { State, Workflow }
+
+pub type Objection =
+  | kept_running(by: Size)  // the event at this position is concurrent, and runs the clock
+  | not_allowed             // the workflow has no such move from the state that the others reached
+
+pub data Ruling { state: State, objection: Objection? = none }
+
+// Returns a ruling for each event. An event that arrives later can change the rulings before it.
+pub fn rule_on(workflow: Workflow, events: [Event]) -> List<Ruling> {
+  claim result.size == events.size
+  claim every i in 0..events.size {
+    follows_rules(workflow, events, i, state_before(workflow, result, i), result[i])
+  }
+
+  // Whenever the clock is stopped, some action stopped it that nobody disagreed with.
+  claim every i in 0..events.size {
+    if result[i].state.mode != :running {
+      any stop in 0..i + 1 { holds_clock(events, stop, i, result[i].state) }
+    }
+  }
+
+  var rulings = List<Ruling>()
+  spec var stop = 0
+  for position in 0..events.size {
+    invariant rulings.size == position
+    invariant every i in 0..position {
+      follows_rules(workflow, events, i, state_before(workflow, rulings, i), rulings[i])
+    }
+
+    invariant if position > 0 and rulings[position - 1].state.mode != :running {
+      0 <= stop < position and holds_clock(events, stop, position - 1, rulings[position - 1].state)
+    }
+
+    invariant every i in 0..position {
+      if rulings[i].state.mode != :running {
+        any k in 0..i + 1 { holds_clock(events, k, i, rulings[i].state) }
+      }
+    }
+
+    ruling = rule_on_one(workflow, events, position, last_state(workflow, rulings))
+    spec stop = if events[position].action.stops_clock() and ruling.objection is none {
+      position
+    } else {
+      stop
+    }
+
+    rulings.push(ruling)
+  }
+
+  rulings
+}
+
+pub fn last_state(workflow: Workflow, rulings: [Ruling]) -> read State {
+  if rulings.last() is some(ruling) { ruling.state } else { workflow.start }
+}
+
+fn rule_on_one(workflow: Workflow, events: [Event], position: Size, state: State) -> Ruling {
+  require position < events.size
+  claim follows_rules(workflow, events, position, state, result)
+
+  match events[position].action {
+    :open(_) | :prioritize(_) => Ruling { state }
+    :reply => Ruling { state: if state.mode == :running { state } else { workflow.after_reply } }
+    :move(move) => {
+      if move.to.mode != :running and find_opponent(events, position) is some(by) {
+        return Ruling { state, objection: :kept_running(by) }
+      }
+
+      // Its desk may have seen a different stopped state. The clock has to restart all the same.
+      restarts_clock = move.to.mode == :running and state.mode != :running
+      if restarts_clock or move.is_allowed_from(state) { return Ruling { state: move.to } }
+      Ruling { state, objection: :not_allowed }
+    }
+  }
+}
+
+// Finds an event that runs the clock, and is concurrent with the one at `position`.
+fn find_opponent(events: [Event], position: Size) -> Size? {
+  require position < events.size
+  claim if result is some(other) { other < events.size and opposes(events, other, position) }
+  claim if result is none { is_unopposed(events, position) }
+
+  event = events[position]
+  for index, other in events {
+    if not other.action.runs_clock() { continue }
+    if index < position and not event.saw(other) { return index }
+    if index > position and not other.saw(event) { return index }
+  }
+
+  none
+}
+
+// The rest of this file defines the terms that the claims use.
+
+// A history puts each event after all that it saw, so two are concurrent unless the later one saw
+// the earlier.
+spec fn opposes(events: [Event], other: Int, stop: Int) -> Bool {
+  0 <= other < events.size
+    and 0 <= stop < events.size
+    and other != stop
+    and runs(events[other])
+    and not events[max(other, stop)].saw(events[min(other, stop)])
+}
+
+spec fn runs(event: Event) -> Bool {
+  event.action is :reply or (event.action is :move(move) and move.to.mode == :running)
+}
+
+spec fn is_unopposed(events: [Event], stop: Int) -> Bool {
+  every other in 0..events.size { not opposes(events, other, stop) }
+}
+
+// The event at `stop` moved the ticket to `state` unopposed, and nothing up to `now` runs the
+// clock.
+spec fn holds_clock(events: [Event], stop: Int, now: Int, state: State) -> Bool {
+  0 <= stop <= now < events.size
+    and events[stop].action is :move(move)
+    and move.to == state
+    and is_unopposed(events, stop)
+    and every later in stop..now + 1 { not runs(events[later]) }
+}
+
+spec fn state_before(workflow: Workflow, rulings: [Ruling], position: Int) -> State {
+  if 0 < position <= rulings.size { rulings[position - 1].state } else { workflow.start }
+}
+
+spec fn follows_rules(
+  workflow: Workflow,
+  events: [Event],
+  position: Int,
+  before: State,
+  ruling: Ruling,
+) -> Bool {
+  event = events.get(position) else return false
+  :move(move) = event.action else {
+    is_restarted = event.action is :reply and before.mode != :running
+    return ruling.objection is none
+      and ruling.state == if is_restarted { workflow.after_reply } else { before }
+  }
+
+  stands = if move.to.mode == :running {
+    move.from.has(before.name) or before.mode != :running
+  } else {
+    move.from.has(before.name) and is_unopposed(events, position)
+  }
+
+  (ruling.objection is none) == stands and ruling.state == if stands { move.to } else { before }
+}
+
+// If the ticket ends up resolved, then that was done by someone who had seen every reply.
+pub proof fn resolver_saw_every_reply(workflow: Workflow, events: [Event]) {
+  claim if last_state(workflow, rule_on(workflow, events)).mode == :resolved {
+    any resolution in events {
+      resolution.action is :move(move) and move.to.mode == :resolved and every reply in events {
+        if reply.action is :reply { resolution.saw(reply) }
+      }
+    }
+  }
+}

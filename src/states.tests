@@ -1,0 +1,54 @@
+import ./history { Desk }
+import ./samples { escalate, events_of, low, pause, reopen, resolve, resume, support }
+import ./workflow { Action }
+
+// Desk 0 opens the ticket first. Returns the state after each of the other events.
+fn outcome(lines: [(Desk, Action, [Size; 3])]) -> Text {
+  events = events_of([(0, Action.open(low), [0, 0, 0])] + lines)
+  rule_on(support, events)[1..]
+    .map(ruling => match ruling.objection {
+      none => ruling.state.name
+      some(:kept_running(by)) => "{ruling.state.name}(by {by})"
+      some(:not_allowed) => "{ruling.state.name}(not allowed)"
+    })
+    .join(" ")
+}
+
+test "actions that each saw the one before all stand" {
+  expect outcome([(0, pause, [1, 0, 0]), (1, :reply, [2, 0, 0]), (2, resolve, [2, 1, 0])])
+    == "waiting active resolved"
+}
+
+test "a resolution that didn't see a reply is overruled, whichever came first" {
+  expect outcome([(1, :reply, [1, 0, 0]), (2, resolve, [1, 0, 0])]) == "active active(by 1)"
+  expect outcome([(2, resolve, [1, 0, 0]), (1, :reply, [1, 0, 0])]) == "active(by 2) active"
+}
+
+test "a reply that follows a resolution reopens the ticket, and overrules nothing" {
+  expect outcome([(2, resolve, [1, 0, 0]), (1, :reply, [1, 0, 1])]) == "resolved active"
+}
+
+test "a pause loses to a concurrent resume, but the pause that was resumed stands" {
+  expect outcome([(0, pause, [1, 0, 0]), (0, resume, [2, 0, 0]), (1, pause, [1, 0, 0])])
+    == "waiting active active(by 2)"
+}
+
+test "a pause and a resolution don't disagree, so the workflow decides" {
+  expect outcome([(0, pause, [1, 0, 0]), (1, resolve, [1, 0, 0])]) == "waiting resolved"
+  expect outcome([(1, resolve, [1, 0, 0]), (0, pause, [1, 0, 0])])
+    == "resolved resolved(not allowed)"
+}
+
+test "a reply leaves a running ticket in its state, and a repeated move is overruled" {
+  expect outcome([(0, escalate, [1, 0, 0]), (1, escalate, [1, 0, 0]), (2, :reply, [1, 0, 0])])
+    == "escalated escalated(not allowed) escalated"
+}
+
+test "reopening restarts the clock even if the resolution turns out to be overruled" {
+  expect outcome([
+    (1, resolve, [1, 0, 0]),
+    (0, pause, [1, 0, 0]),
+    (1, reopen, [2, 1, 0]),
+    (2, :reply, [2, 0, 0]),
+  ]) == "active(by 4) waiting active active"
+}
