@@ -1,0 +1,64 @@
+// Decides which priority is in force after each event of a history.
+//
+// A choice of priority replaces the ones that its desk had seen. Of those that are left, which are
+// concurrent, the one with the shortest promise is in force. So a desk can take back its own
+// mistake, but it can't undo a raise that it never heard of.
+import ./history { Event }
+
+// For each event, returns the position of the event whose priority is then in force. That's none
+// until the ticket is opened.
+pub fn choices_in_force(events: [Event]) -> List<Size?> {
+  claim result.size == events.size
+  claim every now in 0..events.size { is_in_force(events, now, result[now]) }
+
+  var in_force = List<Size?>(), contenders = List<Choice>()
+  for position, event in events {
+    invariant in_force.size == position
+    invariant every now in 0..position { is_in_force(events, now, in_force[now]) }
+    invariant every choice in contenders {
+      is_contender(events, position - 1, choice.position)
+        and choice.promise == promise_of(events[choice.position])
+    }
+
+    invariant every other in 0..position {
+      if is_contender(events, position - 1, other) {
+        any choice in contenders { choice.position == other }
+      }
+    }
+
+    if event.action.priority() is some(priority) {
+      contenders.retain(choice => not event.saw(events[choice.position]))
+      contenders.push(Choice { position, promise: priority.promise })
+    }
+
+    in_force.push(contenders.min_by(choice => choice.promise)?.position)
+  }
+
+  in_force
+}
+
+type Choice { position: Size, promise: Size }
+
+spec fn chooses(event: Event) -> Bool { event.action is :open(_) | :prioritize(_) }
+
+spec fn promise_of(event: Event) -> Int {
+  if event.action is :open(priority) | :prioritize(priority) { priority.promise } else { 0 }
+}
+
+// The event at `position` chose a priority, and no choice up to `now` has replaced it.
+spec fn is_contender(events: [Event], now: Int, position: Int) -> Bool {
+  0 <= position <= now < events.size
+    and chooses(events[position])
+    and every later in position + 1..now + 1 {
+      not (chooses(events[later]) and events[later].saw(events[position]))
+    }
+}
+
+spec fn is_in_force(events: [Event], now: Int, choice: Size?) -> Bool {
+  position = choice else return every other in 0..now + 1 { not is_contender(events, now, other) }
+  is_contender(events, now, position) and every other in 0..now + 1 {
+    if is_contender(events, now, other) {
+      promise_of(events[position]) <= promise_of(events[other])
+    }
+  }
+}

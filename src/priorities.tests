@@ -1,0 +1,37 @@
+import ./history { Desk }
+import ./samples { events_of, high, low, pause, urgent }
+import ./workflow { Action }
+
+// Desk 0 opens the ticket first, as "high". Returns the priority after each of the other events.
+fn outcome(lines: [(Desk, Action, [Size; 3])]) -> Text {
+  events = events_of([(0, Action.open(high), [0, 0, 0])] + lines)
+  choices_in_force(events)[1..]
+    .map(choice => {
+      priority = events[choice else panic("it's open")].action.priority() else panic("a choice")
+      priority.name
+    })
+    .join(" ")
+}
+
+test "a priority can be lowered by a desk that has seen it" {
+  expect outcome([(1, :prioritize(low), [1, 0, 0]), (2, pause, [1, 0, 0])]) == "low low"
+}
+
+test "the more urgent of two concurrent priorities wins, from when it was chosen" {
+  expect outcome([(1, :prioritize(urgent), [1, 0, 0]), (2, :prioritize(low), [1, 0, 0])])
+    == "urgent urgent"
+  expect outcome([(2, :prioritize(low), [1, 0, 0]), (1, :prioritize(urgent), [1, 0, 0])])
+    == "low urgent"
+}
+
+test "taking back a raise leaves another desk's concurrent choice in force" {
+  expect outcome([
+    (1, :prioritize(urgent), [1, 0, 0]),
+    (2, :prioritize(high), [1, 0, 0]),
+    (1, :prioritize(low), [1, 1, 0]),
+  ]) == "urgent urgent high"
+}
+
+test "there's no priority before the opening" {
+  expect choices_in_force(events_of([(1, :reply, [0, 0, 0])])) == [none]
+}
