@@ -1,0 +1,132 @@
+import ./history { Desk }
+import ./samples { escalate, events_of, high, low, pause, reopen, resolve, resume, support, urgent }
+import ./workflow { Action }
+
+// The office is open for the first 7 minutes of every 10.
+fn part_time(end: Minute) -> Calendar {
+  var calendar = Calendar()
+  for start in 0..end by 10 { calendar.add_shift(start, start + 7) }
+  calendar
+}
+
+fn timeline_of(events: [Event], now: Minute) -> Timeline? {
+  var history = History()
+  for event in reverse events { history.add(event) }
+  merge(support, part_time(now), history, now)
+}
+
+test "a concurrent pause, raise and resolution all take effect" {
+  events = events_of([
+    (0, :open(low), [0, 0, 0]),
+    (0, pause, [1, 0, 0]),
+    (1, :prioritize(urgent), [1, 0, 0]),
+    (2, resolve, [1, 0, 0]),
+  ])
+
+  timeline = timeline_of(events, 100) else panic("it's open")
+  expect timeline.steps.all(step => step.overruling is none)
+  expect timeline.steps[3].state.name == "resolved" and timeline.steps[3].priority == urgent
+  expect timeline.tally == Tally { running: 1, paused: 2 }
+}
+
+test "a ticket has no timeline until its opening is known" {
+  events = events_of([(1, :reply, [0, 0, 0]), (0, :open(low), [0, 0, 0])])
+  expect timeline_of(events[..1], 5) is none
+  expect timeline_of(events, 5)?.tally == Tally { running: 5 }
+}
+
+type SampleDesk = Int where 0 <= it <= 2
+type Wait = Int where 0 <= it <= 6
+type Pick = Int where 0 <= it <= 8
+type Happening = act(SampleDesk, Pick, Wait) | tell(from: SampleDesk, to: SampleDesk)
+
+// Desks take any action here, even one that their own view of the ticket wouldn't allow.
+fn play(happenings: [Happening]) -> List<Event> {
+  actions: List<Action> = [pause, resume, escalate, resolve, reopen, :reply]
+    + [low, high, urgent].map(priority => Action.prioritize(priority))
+  var events = events_of([(0, :open(high), [0, 0, 0])]), now = 0
+  var versions: List<List<Size>> = List.filled(3, [1, 0, 0])
+  for happening in happenings {
+    match happening {
+      :tell(from, to) => for desk in 0..3 {
+        versions[to][desk] = max(versions[to][desk], versions[from][desk])
+      }
+      :act(desk, pick, wait) => {
+        now += wait
+        seen = versions[desk]
+        events.push(Event {
+          ticket: "T",
+          action: actions[pick],
+          at: now,
+          rank: events.size,
+          desk,
+          number: seen[desk],
+          seen,
+        })
+
+        versions[desk][desk] += 1
+      }
+    }
+  }
+
+  events
+}
+
+// The model, which follows the rules as README.md words them.
+
+fn knew(a: Event, b: Event) -> Bool { a.seen[b.desk] > b.number }
+
+fn model_state(events: [Event], count: Int) -> State {
+  var state = support.start
+  for event in events[..count] {
+    if event.action is :reply and state.mode != :running { state = support.after_reply }
+    :move(move) = event.action else continue
+    is_contested = events.any(other => {
+      wants_running = other.action == :reply or (other.action is :move(m) and m.to.mode == :running)
+      wants_running and other != event and not knew(event, other) and not knew(other, event)
+    })
+
+    if move.to.mode != :running and is_contested { continue }
+    if move.from.has(state.name) or (move.to.mode == :running and state.mode != :running) {
+      state = move.to
+    }
+  }
+
+  state
+}
+
+fn model_promise(events: [Event]) -> Int {
+  choices = events.filter(event => event.action is :open(_) | :prioritize(_))
+  var shortest = Int.max_value()
+  for choice in choices {
+    if choices.any(other => knew(other, choice)) { continue }
+    if choice.action is :open(p) | :prioritize(p) { shortest = min(shortest, p.promise) }
+  }
+
+  shortest
+}
+
+test "a timeline matches a model that goes minute by minute" (happenings: List<Happening>) {
+  events = play(happenings)
+  now = events[events.size - 1].at + 12
+  states = List.filled_by(events.size + 1, count => model_state(events, count))
+  var expected = Tally {}
+  for minute in 0..now {
+    count = events.count(event => event.at <= minute)
+    if states[count..].all(state => state.mode == :resolved) { break }
+    mode = states[count].mode
+    if minute % 10 < 7 {
+      if mode == :running { expected.running += 1 } else { expected.paused += 1 }
+    }
+
+    is_late = mode != :resolved and expected.running > model_promise(events[..count])
+    if is_late and expected.missed_at is none { expected.missed_at = minute }
+  }
+
+  timeline = timeline_of(events, now) else panic("it's open")
+  expect timeline.tally == expected
+  expect timeline.steps.map(step => step.state) == states[1..]
+  expect timeline.steps.sum(step => step.minutes) == expected.running + expected.paused
+  expect timeline.steps.filter(step => step.state.mode == :running).sum(step => step.minutes)
+    == expected.running
+}
