@@ -35,13 +35,16 @@ pub type History { pub readonly events: List<Event> }
 pub fn History.new() -> History { History { events: [] } }
 
 pub fn History.add(edit self, take event: Event) {
-  require @events.all(other => other.is_before(event) or event.is_before(other))
   claim @events.size == old @events.size + 1
   claim every other: Event {
     @events.has(other) == (other == old event or (old @events).has(other))
   }
 
   position = @events.partition_point(other => other.is_before(event))
+  if @events.get(position) is some(next) and not event.is_before(next) {
+    panic("an event is added once, and a desk gives each of a ticket's events its own rank")
+  }
+
   @events.insert(position, event)
 }
 

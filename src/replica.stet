@@ -1,0 +1,110 @@
+// One desk's copy of every ticket's history. This is all that a desk saves, so it survives a crash.
+import ./calendar { Minute }
+import ./history { Desk, Event, History, Version }
+import ./states
+import ./workflow { Action, State, Workflow }
+
+pub type Refusal = unknown_ticket | already_opened | not_allowed(from: State)
+
+pub type Replica {
+  pub readonly desk: Desk,
+  logs: List<List<Event>>,  // each desk's events, in the order that it made them
+  pub readonly histories: Map<Text, History>,
+}
+  // No desk's log has a gap or a repeat.
+  claim every maker, log in @logs {
+    every number, event in log { event.desk == maker and event.number == number }
+  }
+
+pub fn Replica.new(desk: Desk, desk_count: Size) -> Replica {
+  require desk < desk_count
+
+  Replica { desk, logs: List.filled(desk_count, []), histories: Map() }
+}
+
+pub fn Replica.version(self) -> Version { @logs.map(log => log.size) }
+
+// Records an action of this desk's own, if the workflow allows it as far as this desk knows.
+pub fn Replica.record(
+  edit self,
+  workflow: Workflow,
+  ticket: Str,
+  action: Action,
+  now: Minute,
+) -> Event {
+  claim if fails { identical(self, old self) }
+
+  known: [Event] = if @histories.get(ticket) is some(history) { history.events } else { [] }
+  if refusal(workflow, known, action) is some(reason) { fail reason }
+  event = Event {
+    ticket,
+    action,
+    // Even if this desk's clock is slow, the event has to follow those that it saw.
+    at: max(now, known.last()?.at else now),
+    rank: if action is :open(_) { 0 } else { known.size + 1 },
+    desk: @desk,
+    number: @logs[@desk].size,
+    seen: @version(),
+  }
+
+  @store(event)
+  event
+}
+
+fn refusal(workflow: Workflow, known: [Event], action: Action) -> Refusal? {
+  // A customer's reply is kept even if it overtakes the news of its ticket.
+  claim if action is :reply { result is none }
+
+  is_opened = known.any(event => event.action is :open(_))
+  match action {
+    :reply => none
+    :open(_) => if is_opened { :already_opened } else { none }
+    :prioritize(_) | :move(_) if not is_opened => :unknown_ticket
+    :prioritize(_) => none
+    :move(move) => {
+      rulings = states.rule_on(workflow, known)
+      state = states.last_state(workflow, rulings)
+      if move.is_allowed_from(state) { none } else { :not_allowed(state) }
+    }
+  }
+}
+
+// Stores another desk's event, unless it's a repeat or came ahead of one that it saw. An early one
+// is dropped, and its sender offers it again later.
+pub fn Replica.accept(edit self, event: Event) {
+  claim if old @is_next(event) {
+    @logs[event.desk] == old @logs[event.desk] + [event]
+  } else {
+    identical(self, old self)
+  }
+
+  if @is_next(event) { @store(event) }
+}
+
+fn Replica.is_next(self, event: Event) -> Bool {
+  event.number == @logs[event.desk].size and covers(@version(), event.seen)
+}
+
+fn Replica.store(edit self, event: Event) {
+  require event.number == @logs[event.desk].size
+
+  @logs[event.desk].push(event)
+  @histories.get_or_insert(event.ticket, History()).add(event)
+}
+
+// Returns the events that someone with this version lacks, in an order that they can accept.
+pub fn Replica.events_beyond(self, version: Version) -> List<Event> {
+  var missing = List<Event>()
+  for maker, log in @logs {
+    if version[maker] < log.size { missing.extend(log[version[maker]..]) }
+  }
+
+  // An event has seen more than any event that it saw.
+  missing.sort_by_int(event => event.seen.sum())
+  missing
+}
+
+// Says whether someone with `version` holds all that someone with `other` does.
+pub fn covers(version: Version, other: Version) -> Bool {
+  every desk, count in other { count <= version[desk] }
+}

@@ -1,0 +1,62 @@
+import ./samples { active, low, pause, resolve, resume, support, urgent }
+
+fn Replica.act(edit self, action: Action, now: Minute = 0) -> Event {
+  @record(support, "T", action, now)
+}
+
+fn Replica.learn_from(edit self, other: Replica) {
+  for event in other.events_beyond(@version()) { @accept(event) }
+}
+
+fn Replica.story(self) -> Text {
+  history = @histories.get("T") else return ""
+  history.events.map(event => "{event.action}@{event.at}").join(", ")
+}
+
+test "a desk refuses what its own view of the ticket doesn't allow" {
+  var desk = Replica(0, 1)
+  expect desk.act(pause) fails :unknown_ticket
+  expect desk.act(:prioritize(urgent)) fails :unknown_ticket
+  _ = desk.act(:open(low))
+  expect desk.act(:open(low)) fails :already_opened
+  expect desk.act(resume) fails :not_allowed(active)
+  expect desk.story() == "open low@0"
+}
+
+test "a repeated event is stored once, and an early one waits for what it saw" {
+  var first = Replica(0, 3), second = Replica(1, 3), third = Replica(2, 3)
+  opening = first.act(:open(low))
+  second.accept(opening)
+  pausing = second.act(pause, 5)
+
+  third.accept(pausing)
+  expect third.story() == ""
+  for event in [opening, opening, pausing, opening, pausing] { third.accept(event) }
+  expect third.story() == "open low@0, pause@5"
+}
+
+test "a desk passes on other desks' events, in an order that can be accepted" {
+  var first = Replica(0, 3), second = Replica(1, 3), third = Replica(2, 3)
+  _ = second.act(:open(low))
+  first.learn_from(second)
+  _ = first.act(pause)
+  second.learn_from(first)
+  _ = second.act(resume)
+  third.learn_from(second)
+  expect third.story() == "open low@0, pause@0, resume@0"
+}
+
+test "a reply is kept by a desk that hasn't heard of its ticket" {
+  var first = Replica(0, 2), second = Replica(1, 2)
+  _ = second.act(:open(low))
+  _ = first.act(:reply)
+  first.learn_from(second)
+  expect first.story() == "open low@0, reply@0"
+}
+
+test "a desk with a slow clock doesn't date an action before one that it saw" {
+  var first = Replica(0, 2), second = Replica(1, 2)
+  second.accept(first.act(:open(low), 10))
+  _ = second.act(resolve, 7)
+  expect second.story() == "open low@10, resolve@10"
+}
