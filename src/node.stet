@@ -1,0 +1,75 @@
+// The rules that each desk follows to keep the others up to date. A node does no input or output:
+// each call returns the messages to send, and any of them may be lost, late or repeated.
+//
+// A new event goes straight to every peer. To mend what that misses, a node keeps polling each peer
+// until the peer says that it holds all that the node does, including other desks' events.
+import ./calendar { Minute }
+import ./history { Desk, Event, Version }
+import ./replica { Replica, covers }
+import ./workflow { Action, Workflow }
+
+// A poll is answered by `holds`, and that by `events`. Nothing answers those, so repeats can't
+// multiply without end.
+pub type Message = poll | holds(Version) | events(List<Event>)
+
+pub data Envelope { from: Desk, to: Desk, message: Message }
+
+pub type Node {
+  pub readonly replica: Replica,
+  confirmed: List<Version>,  // what each peer has said that it holds. A crash loses this.
+}
+
+pub fn Node.new(desk: Desk, desk_count: Size) -> Node { Node.restore(Replica(desk, desk_count)) }
+
+// Starts a node from what it had saved.
+pub fn Node.restore(take replica: Replica) -> Node {
+  desk_count = replica.version().size
+  Node { replica, confirmed: List.filled(desk_count, List.filled(desk_count, 0)) }
+}
+
+// The event is saved before anything is sent, so a crash can't make a desk reuse its number.
+pub fn Node.act(
+  edit self,
+  workflow: Workflow,
+  ticket: Str,
+  action: Action,
+  now: Minute,
+) -> List<Envelope> {
+  event = @replica.record(workflow, ticket, action, now)
+  @peers().map(peer => @envelope(peer, :events([event])))
+}
+
+// Returns the answer, if there is one.
+pub fn Node.receive(edit self, envelope: Envelope) -> Envelope? {
+  peer = envelope.from
+  match envelope.message {
+    :poll => @envelope(peer, :holds(@replica.version()))
+    :holds(version) => {
+      // A late answer mustn't take back what a newer one said.
+      for desk, count in version { @confirmed[peer][desk] = max(@confirmed[peer][desk], count) }
+      missing = @replica.events_beyond(@confirmed[peer])
+      if missing.is_empty() { none } else { @envelope(peer, :events(missing)) }
+    }
+    :events(events) => {
+      for event in events { @replica.accept(event) }
+      none
+    }
+  }
+}
+
+// Send these at intervals. There are none once every peer is known to have caught up.
+pub fn Node.polls(self) -> List<Envelope> {
+  version = @replica.version()
+  behind = @peers().filter(peer => not covers(@confirmed[peer], version))
+  behind.map(peer => @envelope(peer, :poll))
+}
+
+fn Node.peers(self) -> List<Desk> {
+  var peers = List<Desk>.filled_by(@confirmed.size, desk => desk)
+  _ = peers.remove(@replica.desk)
+  peers
+}
+
+fn Node.envelope(self, to: Desk, take message: Message) -> Envelope {
+  Envelope { from: @replica.desk, to, message }
+}

@@ -1,0 +1,127 @@
+import ./samples { escalate, high, low, pause, reopen, resolve, resume, support, urgent }
+import ./states
+
+type SampleDesk = Int where 0 <= it <= 2
+type Ticket = first | second
+type Pick = Int where 0 <= it <= 8
+
+// A number picks one of the messages in flight.
+type Happening =
+  | act(SampleDesk, Ticket, Pick)
+  | deliver(u8)
+  | repeat(u8)
+  | lose(u8)
+  | poll(SampleDesk)
+  | crash(SampleDesk)
+  | settle
+  | wait
+
+// An action that a desk recorded, and the ticket's events that it held at that moment.
+type Recorded { ticket: Text, action: Action, desk: Desk, held: List<Event> }
+
+type Desks {
+  nodes: List<Node> = List.filled_by(3, desk => Node(desk, 3)),
+  in_flight: List<Envelope> = [],
+  recorded: List<Recorded> = [],
+  now: Minute = 0,
+}
+
+fn Desks.events(self, desk: Desk, ticket: Str) -> List<Event> {
+  history = @nodes[desk].replica.histories.get(ticket) else return []
+  history.events
+}
+
+fn Desks.act(edit self, desk: Desk, ticket: Str, action: Action) {
+  held = @events(desk, ticket)
+  sent = @nodes[desk].act(support, ticket, action, @now) catch _ { return }
+  @in_flight += sent
+  @recorded.push(Recorded { ticket, action, desk, held })
+}
+
+fn Desks.deliver(edit self, envelope: Envelope) {
+  if @nodes[envelope.to].receive(envelope) is some(answer) { @in_flight.push(answer) }
+}
+
+fn Desks.pick(edit self, number: u8) -> Envelope? {
+  if @in_flight.is_empty() { return none }
+  @in_flight.remove(Int(number) % @in_flight.size)
+}
+
+// With no more faults, one round of polls spreads every event, and two more confirm it.
+fn Desks.settle(edit self) {
+  for _ in 0..3 {
+    @in_flight += @nodes.flat_map(node => node.polls())
+    while @pick(0) is some(envelope) { @deliver(envelope) }
+  }
+
+  expect @nodes.all(node => node.polls().is_empty())
+}
+
+fn play(happenings: [Happening]) -> Desks {
+  actions: List<Action> = [pause, resume, escalate, resolve, reopen, :reply]
+    + [low, high, urgent].map(priority => Action.prioritize(priority))
+  var desks = Desks {}
+  desks.act(0, "first", :open(high))
+  desks.settle()
+  desks.act(1, "second", :open(low))
+  for happening in happenings {
+    match happening {
+      :act(desk, ticket, pick) => desks.act(desk, ticket.name, actions[pick])
+      :deliver(number) => if desks.pick(number) is some(envelope) { desks.deliver(envelope) }
+      :repeat(number) => if desks.pick(number) is some(envelope) {
+        desks.in_flight += [envelope, envelope]
+      }
+      :lose(number) => _ = desks.pick(number)
+      :poll(desk) => desks.in_flight += desks.nodes[desk].polls()
+      :crash(desk) => desks.nodes[desk] = Node.restore(desks.nodes[desk].replica)
+      :settle => desks.settle()
+      :wait => desks.now += 1
+    }
+  }
+
+  desks.settle()
+  desks
+}
+
+test "a desk catches up through a third one" {
+  var desks = Desks {}
+  desks.act(0, "T", :open(low))
+  desks.deliver(desks.in_flight[0])
+  desks.in_flight = desks.nodes[1].polls().filter(poll => poll.to == 2)
+  while desks.pick(0) is some(envelope) { desks.deliver(envelope) }
+  expect desks.events(2, "T").size == 1
+}
+
+test "every desk ends up with each action once, and with what its desk had really seen" (
+  happenings: List<Happening>,
+) {
+  desks = play(happenings)
+  for ticket in Ticket.all {
+    events = desks.events(0, ticket.name)
+    for desk in 1..3 { expect desks.events(desk, ticket.name) == events }
+    for desk in 0..3 {
+      made = events.filter(event => event.desk == desk)
+      recorded = desks.recorded.filter(each => each.ticket == ticket.name and each.desk == desk)
+      expect made.map(event => event.action) == recorded.map(each => each.action)
+      for index, event in made {
+        expect events.filter(other => event.saw(other)) == recorded[index].held
+      }
+    }
+  }
+}
+
+test "an action follows all that it saw, and stands if nothing is concurrent with it" (
+  happenings: List<Happening>,
+) {
+  desks = play(happenings)
+  for ticket in Ticket.all {
+    events = desks.events(0, ticket.name)
+    for position, ruling in states.rule_on(support, events) {
+      event = events[position]
+      expect not events[position..].any(later => event.saw(later))
+      is_uncontested = events[..position].all(earlier => event.saw(earlier))
+        and events[position + 1..].all(later => later.saw(event))
+      if is_uncontested { expect ruling.objection is none }
+    }
+  }
+}
