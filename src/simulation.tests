@@ -1,0 +1,105 @@
+import ./office { Office }
+import ./samples { escalate, high, low, pause, reopen, resolve, resume, support, urgent }
+import ./scenario { Command }
+import ./states
+
+fn act(action: Action) -> Command { :act("T", action) }
+
+// Desk 0 opens a ticket at minute 0, before the script.
+fn play(script: [(Minute, Desk, Command)], faults: Faults = Faults {}, seed: Int = 1) -> Outcome {
+  cues =
+    ([(0, 0, act(:open(low)))] + script).map(((at, desk, command)) => Cue { at, desk, command })
+  end = cues[cues.size - 1].at + 1
+  desks: List<Text> = ["a", "b", "c"]
+  run(Scenario { desks, office: Office {}, workflow: support, faults, script: cues, end }, seed)
+}
+
+fn Outcome.story(self) -> Text {
+  events = @replicas[0].histories["T"].events
+  rulings = states.rule_on(support, events)
+  List.filled_by(events.size, i => "{events[i].at} {rulings[i].state.name}").join(", ")
+}
+
+test "a desk can't act on a ticket before the news of it arrives" {
+  faults = Faults { delay: MinuteRange { shortest: 5, longest: 5 } }
+  outcome = play([(4, 1, act(pause)), (5, 1, act(pause))], faults)
+  expect outcome.story() == "0 active, 5 waiting"
+  expect outcome.refused.map(refused => refused.obstacle) == [:refusal(:unknown_ticket)]
+}
+
+test "a disconnected desk catches up as soon as it's reconnected" {
+  script: List<(Minute, Desk, Command)> = [(1, 1, :disconnect([0, 2])), (2, 0, act(:reply))]
+  expect play(script + [(900, 1, act(resolve))]).story() == "0 active, 2 active, 900 active"
+  expect play(script + [(900, 1, :reconnect([2])), (900, 1, act(resolve))]).story()
+    == "0 active, 2 active, 900 resolved"
+}
+
+test "a reply waits for a crashed desk and keeps its time, but the staff there can't act" {
+  outcome = play([(1, 1, :crash), (2, 1, act(:reply)), (3, 1, act(pause)), (4, 0, act(resolve))])
+  expect outcome.story() == "0 active, 2 active, 4 active"
+  expect outcome.refused.map(refused => refused.obstacle) == [:desk_down]
+}
+
+test "an action that was saved just before a crash is sent after the restart" {
+  faults = Faults { crashes: 100, downtime: MinuteRange { shortest: 10, longest: 10 } }
+  outcome = play([(9, 1, act(pause)), (10, 1, act(pause))], faults)
+  expect outcome.story() == "0 active, 10 waiting"
+  expect outcome.traffic.crashes == 2
+}
+
+test "a scripted crash outlasts a random one" {
+  faults = Faults { crashes: 100, downtime: MinuteRange { shortest: 10, longest: 10 } }
+  outcome = play([(5, 0, :crash), (20, 0, act(pause))], faults)
+  expect outcome.refused.map(refused => refused.obstacle) == [:desk_down]
+}
+
+test "polls make up for lost messages while the run goes on" {
+  for seed in 0..20 {
+    expect play([(500, 1, act(pause))], Faults { loss: 50 }, seed).refused.is_empty()
+  }
+}
+
+test "each message is lost or repeated if the faults say so" {
+  lossy = play([(9, 1, act(pause))], Faults { loss: 100 })
+  expect lossy.story() == "0 active" and lossy.traffic.lost > 0
+  echoing = play([(9, 1, act(pause)), (99, 0, :restart)], Faults { repeats: 100 })
+  expect echoing.story() == "0 active, 9 waiting"
+  expect echoing.traffic.repeated == echoing.traffic.sent
+}
+
+type SampleDesk = Int where 0 <= it <= 2
+type Short = Int where 0 <= it <= 12
+
+test "whatever goes wrong, the desks agree, and every action is recorded once or refused" (
+  lines: List<(Short, SampleDesk, Short)>,
+  chances: (Percent, Percent, Percent),
+  delay: Short,
+  seed: Int,
+) {
+  var script = List<(Minute, Desk, Command)>(), now = 0
+  for (wait, desk, pick) in lines {
+    commands: List<Command> = [
+      :crash,
+      :restart,
+      :disconnect([(desk + 1) % 3]),
+      :reconnect([0, 1, 2]),
+    ]
+      + [pause, resume, escalate, resolve, reopen, :reply].map(action => act(action))
+      + [low, high, urgent].map(priority => act(:prioritize(priority)))
+    now += wait + 1
+    script.push((now, desk, commands[pick]))
+  }
+
+  range = MinuteRange { longest: delay }
+  (loss, repeats, crashes) = chances
+  outcome = play(script, Faults { delay: range, loss, repeats, crashes, downtime: range }, seed)
+  expect outcome.replicas.all(replica => replica.histories == outcome.replicas[0].histories)
+  expect not outcome.refused.any(refused => refused.attempt.action is :reply)
+
+  events = outcome.replicas[0].histories["T"].events
+  accepted = script.filter(((at, _, command)) => {
+    command is :act(_, _) and not outcome.refused.any(refused => refused.attempt.at == at)
+  })
+
+  expect events[1..].map(event => (event.at, event.desk, act(event.action))) == accepted
+}
