@@ -1,0 +1,78 @@
+fn declare(text: Str) -> Declarations {
+  var declarations = Declarations()
+  for line in text.lines() {
+    var words = Words(line)
+    declarations.read(edit words)
+    words.finish()
+  }
+
+  declarations
+}
+
+fn mistake_in(text: Str) -> Text {
+  _ = declare(text).finish() catch e { return e.message }
+  "none"
+}
+
+test "a workflow is read" {
+  declared = declare("""
+    desks north south  # a comment
+    hours mon 09:00-17:00
+    priority urgent 60
+    state new running
+    state active running
+    state waiting paused
+    move pause from new active to waiting
+    reply to active
+    """)
+
+  workflow = declared.finish()
+  expect declared.desks == ["north", "south"]
+  expect declared.priorities["urgent"].promise == 60
+  expect workflow.start.name == "new" and workflow.after_reply.name == "active"
+  expect declared.moves["pause"]
+    == Move { name: "pause", from: ["new", "active"], to: State { name: "waiting", mode: :paused } }
+}
+
+test "office hours are read" {
+  office = declare("hours sun-mon 00:00-06:30 22:00-24:00\nholiday 2027-12-25 2027-12-26").office
+  expect office.hours.map(hours => "{hours.day.name} {hours.opens}-{hours.closes}")
+    == ["sun 0-390", "mon 0-390", "sun 1320-1440", "mon 1320-1440"]
+  expect office.holidays.size == 2
+}
+
+test "the network's faults are read" {
+  expect declare("delay 1-5\nloss 10%\nrepeats 100%\ncrashes 2% for 30").faults == Faults {
+    delay: MinuteRange { shortest: 1, longest: 5 },
+    loss: 10,
+    repeats: 100,
+    crashes: 2,
+    downtime: MinuteRange { shortest: 30, longest: 30 },
+  }
+}
+
+test "a mistake is explained" {
+  expect mistake_in("desk a") == "expected a declaration or a date, but found 'desk'"
+  expect mistake_in("desks") == "expected a desk's name"
+  expect mistake_in("desks a a") == "'a' is declared twice"
+  expect mistake_in("desks end") == "'end' is a reserved word"
+  expect mistake_in("desks a\u{1b}") == "a word has a control character in it"
+  expect mistake_in("desks a") == "'hours' has to be declared first"
+  expect mistake_in("zone Mars") == "expected a zone such as Europe/London, but found 'Mars'"
+  expect mistake_in("hours mon 22:00-06:00").starts_with("hours have to end after they begin")
+  expect mistake_in("hours mon 09:00:30-17:00").starts_with("expected hours")
+  expect mistake_in("holiday 2027-02-29").starts_with("expected a date")
+  expect mistake_in("priority p -1").starts_with("expected a number")
+  expect mistake_in("priority p 99999999999999999999").starts_with("expected a number")
+  expect mistake_in("priority p 1\npriority p 2") == "'p' is declared twice"
+  expect mistake_in("state s paused").starts_with("tickets start in the first state")
+  expect mistake_in("state s running\nmove m from s to t").starts_with("expected a declared state")
+  expect mistake_in("state s running\nmove m from s") == "expected 'to'"
+  expect mistake_in("move crash") == "'crash' is a reserved word"
+  expect mistake_in("state s running\nstate t paused\nreply to t")
+    .starts_with("a reply has to lead")
+  expect mistake_in("delay 5-1").starts_with("expected minutes")
+  expect mistake_in("loss 101%").starts_with("expected a chance")
+  expect mistake_in("loss 1%\nloss 2%") == "'loss' is declared twice"
+  expect mistake_in("loss 1% 2%") == "didn't expect '2%'"
+}
