@@ -1,0 +1,69 @@
+const header = """
+  desks a b c
+  zone Europe/London
+  hours mon-fri 09:00-17:00
+  priority normal 480
+  state active running
+  state waiting paused
+  move pause from active to waiting
+  2027-01-11 09:00 a open #1 normal
+
+  """
+
+const whole = header + """
+  # Every kind of line.
+  2027-01-11 09:00 b pause #1
+  2027-01-11 09:05 c reply #1
+  2027-01-11 09:05 c priority #1 normal
+  2027-01-11 09:10 b disconnect
+  2027-01-11 09:10 b reconnect c  # but not a
+  2027-01-11 09:20 a crash
+  2027-01-12 09:00 a restart
+  2027-01-12 09:01 end
+  """
+
+fn mistake_in(lines: Str) -> Text {
+  _ = parse(header + lines) catch e { return "{e.line}: {e.message}" }
+  "none"
+}
+
+test "a script is read" {
+  scenario = parse(whole)
+  start = scenario.script[0].at
+  expect scenario.office.show(start) == "Mon 2027-01-11 09:00" and scenario.end == start + 1441
+  expect scenario.script.map(cue => (cue.at - start, cue.desk))
+    == [(0, 0), (0, 1), (5, 2), (5, 2), (10, 1), (10, 1), (20, 0), (1440, 0)]
+  expect scenario.script[..4].map(cue => if cue.command is :act("#1", action) {
+    "{action}"
+  } else {
+    ""
+  }) == ["open normal", "pause", "reply", "priority normal"]
+
+  expect scenario.script[4..].map(cue => cue.command)
+    == [:disconnect([0, 2]), :reconnect([2]), :crash, :restart]
+}
+
+test "a mistake is reported with its line" {
+  expect mistake_in("") == "9: expected a last line such as '2027-01-15 17:00 end'"
+  expect mistake_in("2027-01-11 09:00 end") == "9: the end has to be later than the line before it"
+  expect mistake_in("2027-01-11 09:01 end\n\nloss 1%") == "11: nothing can follow the end"
+  expect mistake_in("loss 1%") == "9: declarations have to come before the script"
+  expect mistake_in("2027-01-11 08:59 a crash") == "9: this is earlier than the line before it"
+  expect mistake_in("2027-03-28 01:30 a crash") == "9: the clocks skip that time"
+  expect mistake_in("2027-01-11 9:30 a crash")
+    == "9: expected a time such as 09:30, but found '9:30'"
+  expect mistake_in("2027-01-11 09:30 d crash") == "9: expected a declared desk, but found 'd'"
+  expect mistake_in("2027-01-11 09:30 a crash b") == "9: didn't expect 'b'"
+  expect mistake_in("2027-01-11 09:30 a close #1") == "9: 'close' isn't a declared move"
+  expect mistake_in("2027-01-11 09:30 b open #1 normal") == "9: '#1' is opened twice"
+  expect mistake_in("2027-01-11 09:30 b open #2 top").starts_with("9: expected a declared priority")
+  expect mistake_in("2027-01-11 09:30 b reply #2").starts_with("9: expected a ticket that")
+  expect mistake_in("2027-01-11 09:30 b disconnect b").starts_with("9: expected another declared")
+}
+
+test "damaged input is read or refused, and never panics" (position: u16, new_byte: u8?) {
+  var input = copy whole.bytes
+  index = Int(position) % input.size
+  if new_byte is some(byte) { input[index] = byte } else { input.truncate(index) }
+  _ = parse(input.utf8_lossy()) catch _ {}
+}
