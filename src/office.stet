@@ -27,9 +27,12 @@ pub fn Office.minute_at(self, local: zone.LocalTime) -> Minute? {
 
 // Shows a minute in local time. Where the clocks show that time twice, it adds the zone's name.
 pub fn Office.show(self, minute: Minute) -> Text {
-  moment = moment_of(minute)
-  is_ambiguous = @zone.to_moment(@zone.to_local(moment)) is :ambiguous(_, _)
-  @zone.format(if is_ambiguous { "%a %F %H:%M %Z" } else { "%a %F %H:%M" }, moment)
+  // `Zone.format` would be wrong for a local time whose UTC date is outside the years 0 to 9999.
+  offset = @zone.offset_at(moment_of(minute))
+  wall = moment_of(minute + offset.seconds.floor_div(60))
+  local = zone.LocalTime { date: time.date(wall), time: time.time_of_day(wall) }
+  shown = zone.format("%a %F %H:%M", wall)
+  if @zone.to_moment(local) is :ambiguous(_, _) { "{shown} {offset.name}" } else { shown }
 }
 
 // Lists the working minutes in `from..to`. A minute is one if the office's clocks then show a time

@@ -16,18 +16,24 @@ pub const pause = Action.move(Move { name: "pause", from: ["active", "escalated"
 pub const resume = Action.move(Move { name: "resume", from: ["waiting"], to: active })
 pub const escalate = Action.move(Move { name: "escalate", from: ["active"], to: escalated })
 pub const reopen = Action.move(Move { name: "reopen", from: ["resolved"], to: active })
-pub const resolve = Action.move(
-  Move { name: "resolve", from: ["active", "escalated", "waiting"], to: resolved },
-)
+
+pub const resolve =
+  Action.move(Move { name: "resolve", from: ["active", "escalated", "waiting"], to: resolved })
 
 // Builds a history of three desks, a minute apart. Each line has a desk, its action, and how many
 // events of each desk it had seen.
 pub fn events_of(lines: [(Desk, Action, [Size; 3])]) -> List<Event> {
   var events = List<Event>()
   for at, (desk, action, seen) in lines {
-    events.push(
-      Event { ticket: "T", action, at, rank: at, desk, number: seen[desk], seen: copy seen[..] },
-    )
+    events.push(Event {
+      ticket: "T",
+      action,
+      at,
+      rank: at,
+      desk,
+      number: seen[desk],
+      seen: copy seen[..],
+    })
   }
 
   events
