@@ -130,3 +130,19 @@ test "a timeline matches a model that goes minute by minute" (happenings: List<H
   expect timeline.steps.filter(step => step.state.mode == :running).sum(step => step.minutes)
     == expected.running
 }
+
+test "each step has the model's priority, and only a contested priority is overruled" (
+  happenings: List<Happening>,
+) {
+  events = play(happenings)
+  timeline = timeline_of(events, events[events.size - 1].at) else panic("it's open")
+  for position, step in timeline.steps {
+    promise = model_promise(events[..position + 1])
+    expect step.priority.promise == promise
+    :prioritize(wanted) = step.event.action else continue
+    expect (step.overruling is none) == (wanted.promise == promise)
+    if events[..position].all(earlier => knew(step.event, earlier)) {
+      expect step.overruling is none
+    }
+  }
+}

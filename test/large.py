@@ -1,0 +1,82 @@
+#!/usr/bin/env python3
+"""Plays 5,000 tickets on five desks over a bad network, and audits the printed report."""
+import collections
+import datetime
+import os
+import random
+import re
+import subprocess
+
+DECLARATIONS = """
+desks d0 d1 d2 d3 d4
+hours mon-fri 09:00-17:00
+priority normal 60
+priority urgent 15
+state active running
+state waiting paused
+state resolved resolved
+move pause from active to waiting
+move resume from waiting to active
+move resolve from active waiting to resolved
+move reopen from resolved to active
+delay 1-10
+loss 20%
+repeats 20%
+crashes 1% for 5-60
+"""
+ACTIONS = ["pause {}", "resume {}", "reply {}", "resolve {}", "resolve {}", "reopen {}",
+           "priority {} urgent", "priority {} normal"]
+MONDAY = datetime.datetime(2027, 1, 4)
+FORMAT = "%Y-%m-%d %H:%M"
+TICKETS = 5000
+
+
+def worked_before(time):
+    weeks, day = divmod((time - MONDAY).days, 7)
+    today = min(max(time.hour * 60 + time.minute - 540, 0), 480) if day < 5 else 0
+    return (weeks * 5 + min(day, 5)) * 480 + today
+
+
+def rows(report, title):
+    section = re.search(rf"^  {title}\n((?:    .*\n)+)", report, re.MULTILINE)
+    return [re.split(r"  +", line.strip()) for line in section[1].splitlines()] if section else []
+
+
+def time_of(row):
+    return datetime.datetime.strptime(row[0][4:], FORMAT)
+
+
+# d0 is cut off for the whole run, and the run ends thousands of years later.
+rng = random.Random(1)
+now, end = MONDAY, datetime.datetime(9999, 12, 31, 12)
+script = [f"{now:{FORMAT}} d0 disconnect"]
+expected = collections.defaultdict(list)
+for newest in range(TICKETS):
+    for action in ["open {} normal"] + rng.choices(ACTIONS, k=10):
+        number = newest if action.startswith("open") else rng.randint(max(newest - 20, 0), newest)
+        now += datetime.timedelta(minutes=rng.randrange(3))
+        desk = f"d{rng.randrange(5)}"
+        script.append(f"{now:{FORMAT}} {desk} {action.format(number)}")
+        expected[number].append((now, desk, action.replace(" {}", "")))
+script.append(f"{end:{FORMAT}} end")
+
+output = subprocess.run([os.environ["PROGRAM"]], input=DECLARATIONS + "\n".join(script),
+                        stdout=subprocess.PIPE, text=True, check=True).stdout
+reports = output.split("\n\n")[:-1]
+assert len(reports) == TICKETS
+for number, report in enumerate(reports):
+    timeline, refused = rows(report, "Timeline"), rows(report, "Refused")
+
+    # Each action of the script is printed once, and no reply is refused.
+    printed = [(time_of(row), row[1], row[2].replace(" (overruled)", "")) for row in timeline + refused]
+    assert sorted(printed) == sorted(expected[number]), report
+    assert all(row[2] != "reply" for row in refused), report
+
+    # Each working minute of the ticket's life is counted once.
+    life_end = end
+    for row in reversed(timeline):
+        if row[3] != "resolved":
+            break
+        life_end = time_of(row)
+    running, paused = map(int, re.search(r"(\d+) running, (\d+) paused", report).groups())
+    assert running + paused == worked_before(life_end) - worked_before(time_of(timeline[0])), report
