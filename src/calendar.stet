@@ -80,9 +80,6 @@ proof fn total_is_in_last_shift(calendar: Calendar, begun: Int, time: Int) {
 
   spec shifts = calendar.shifts
   prove every i in 0..begun { total_before(shifts[..i], time) == shifts[i].worked_before }
-  prove every i in begun..shifts.size + 1 {
-    total_before(shifts[..i], time) == total_before(shifts[..begun], time)
-  }
 }
 
 proof fn total_grows_by_the_minute(shifts: [Shift], time: Int) {

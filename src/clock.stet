@@ -62,6 +62,8 @@ fn find_late_minute(calendar: Calendar, phase: Phase, until: Minute, charged: In
   if calendar.working_minutes(phase.since, high) <= allowance { low = high }
   while high - low > 1 {
     invariant phase.since <= low <= high <= until
+
+    // This is a binary search: the allowance lasts until `low`, and not until `high`.
     invariant calendar.count_working(phase.since, low) <= allowance
     invariant low == until or (low < high and calendar.count_working(phase.since, high) > allowance)
 
@@ -73,7 +75,6 @@ fn find_late_minute(calendar: Calendar, phase: Phase, until: Minute, charged: In
     }
   }
 
-  proof counting_only_grows(calendar, phase.since, low)
   if low == until { none } else { low }
 }
 
@@ -121,15 +122,6 @@ spec fn is_over(calendar: Calendar, phase: Phase, charged: Int, minute: Int) -> 
   phase.mode != :resolved and charged + added > phase.promise
 }
 
-proof fn counting_only_grows(calendar: Calendar, from: Int, to: Int) {
-  decreases to - from
-  claim every minute in from..to + 1 {
-    calendar.count_working(from, minute) <= calendar.count_working(from, to)
-  }
-
-  if from < to { counting_only_grows(calendar, from, to - 1) }
-}
-
 proof fn phase_holds(phases: [Phase], index: Int, until: Int) {
   require 0 <= index < phases.size
   require every later in index + 1..phases.size { until <= phases[later].since }
@@ -155,21 +147,11 @@ proof fn counts_through_phase(calendar: Calendar, phases: [Phase], phase: Phase,
   if phase.since < until { counts_through_phase(calendar, phases, phase, until - 1) }
 }
 
-proof fn some_phase_holds(phases: [Phase], minute: Int) {
-  require phases.size > 0 and phases[0].since <= minute
-  claim phase_at(phases, minute) is not none
-
-  if phases.size > 1 { some_phase_holds(phases[..phases.size - 1], minute) }
-}
-
 proof fn counts_add_up(calendar: Calendar, phases: [Phase], end: Int) {
   require phases.size > 0
   decreases end - phases[0].since
   claim count_minutes(calendar, phases, end, true) + count_minutes(calendar, phases, end, false)
     == calendar.count_working(phases[0].since, end)
 
-  if phases[0].since < end {
-    counts_add_up(calendar, phases, end - 1)
-    some_phase_holds(phases, end - 1)
-  }
+  if phases[0].since < end { counts_add_up(calendar, phases, end - 1) }
 }

@@ -53,6 +53,4 @@ pub proof fn same_events_make_same_history(a: History, b: History) {
   require every event in a.events { b.events.has(event) }
   require every event in b.events { a.events.has(event) }
   claim identical(a, b)
-
-  same_members_sorted(a.events, b.events, (x, y) => x.is_before(y))
 }

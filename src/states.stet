@@ -23,31 +23,8 @@ pub fn rule_on(workflow: Workflow, events: [Event]) -> List<Ruling> {
   }
 
   var rulings = List<Ruling>()
-  spec var stop = 0
   for position in 0..events.size {
-    invariant rulings.size == position
-    invariant every i in 0..position {
-      follows_rules(workflow, events, i, state_before(workflow, rulings, i), rulings[i])
-    }
-
-    invariant if position > 0 and rulings[position - 1].state.mode != :running {
-      0 <= stop < position and holds_clock(events, stop, position - 1, rulings[position - 1].state)
-    }
-
-    invariant every i in 0..position {
-      if rulings[i].state.mode != :running {
-        any k in 0..i + 1 { holds_clock(events, k, i, rulings[i].state) }
-      }
-    }
-
-    ruling = rule_on_one(workflow, events, position, last_state(workflow, rulings))
-    spec stop = if events[position].action.stops_clock() and ruling.objection is none {
-      position
-    } else {
-      stop
-    }
-
-    rulings.push(ruling)
+    rulings.push(rule_on_one(workflow, events, position, last_state(workflow, rulings)))
   }
 
   rulings

@@ -29,8 +29,6 @@ pub fn Action.runs_clock(self) -> Bool {
   }
 }
 
-pub fn Action.stops_clock(self) -> Bool { self is :move(move) and move.to.mode != :running }
-
 pub fn Action.priority(self) -> read Priority? {
   match self {
     :open(priority) | :prioritize(priority) => priority
