@@ -24,3 +24,25 @@
    is never overruled.
 7. A deadline is reported as missed exactly when an unresolved ticket was charged more than it was
    promised.
+
+## Other rules
+- Every action is dated by one shared clock, to the minute. A desk never dates an action before one
+  that it saw on the same ticket.
+- Within a minute, a ticket's opening comes first, then actions whose desks had seen fewer of its
+  events, and then those of desks that were declared earlier.
+- An action is overruled by a concurrent move to a running state even if that move is overruled too.
+- A lower priority holds until a concurrent higher one is chosen, and isn't listed as overruled. One
+  that was outranked comes into force if the higher one is taken back by a desk that never saw it.
+- Of concurrent priorities with equal promises, the earlier wins.
+- A priority can be changed on a resolved ticket, but only matters to its deadline if it's reopened.
+- Using exactly the promised minutes meets the deadline. A longer promise doesn't undo a miss.
+- An opening or a reply that comes to a crashed desk waits there, and keeps the time at which it came.
+  Any other action there is refused.
+- A desk keeps a reply to a ticket that it hasn't heard of yet, and refuses any move or priority.
+- A crash loses the messages that come while the desk is down, and nothing that the desk had recorded.
+  A scripted crash lasts until a scripted restart, or the end.
+- All desks share one set of office hours. A minute is a working one if the zone's clocks then show a
+  time within them, and a holiday is a whole local date.
+- A script can't name a time that the clocks skip. One that they show twice means the first.
+- A script opens each ticket once, before any other line names it, and ends later than its last action.
+- A comment begins with a # that starts a line or stands alone, so `#41` can name a ticket.
