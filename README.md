@@ -103,5 +103,5 @@ Only tested:
 Checked on every run: each desk works out each timeline itself, and the command panics if they differ.
 
 A run of 220,000 actions on 20,000 tickets and five desks takes about 4 seconds and 900 MB. A desk
-replays a ticket before each move, so very long tickets are slow: 5,000 actions on one take about
-3 seconds, and 20,000 take more than 100.
+replays a ticket before each move, so one ticket's time grows as the square of its length. With one of
+three desks pausing and resuming in turn, 5,000 moves take about 0.2 seconds, and 20,000 about 3.5.

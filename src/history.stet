@@ -19,9 +19,11 @@ pub data Event {
   seen: Version,  // what its desk held when it was made
 }
 
-pub fn Event.saw(self, other: Event) -> Bool {
-  @seen.get(other.desk) is some(count) and other.number < count
+pub fn Event.is_in(self, version: Version) -> Bool {
+  version.get(@desk) is some(count) and @number < count
 }
+
+pub fn Event.saw(self, other: Event) -> Bool { other.is_in(@seen) }
 
 fn Event.is_before(self, other: Event) -> Bool {
   (@at, @rank, @desk) < (other.at, other.rank, other.desk)

@@ -1,10 +1,11 @@
 // Decides which of a history's moves stand, and so which state the ticket is in after each event.
 import ./history { Event }
-import ./workflow { State, Workflow }
+import ./opposition { is_unopposed, runs }
+import ./workflow { Action, State, Workflow }
 
 pub type Objection =
-  | kept_running(by: Size)  // the event at this position is concurrent, and runs the clock
-  | not_allowed             // the workflow has no such move from the state that the others reached
+  | kept_running  // a concurrent event runs the clock
+  | not_allowed   // the workflow has no such move from the state that the others reached
 
 pub data Ruling { state: State, objection: Objection? = none }
 
@@ -23,8 +24,9 @@ pub fn rule_on(workflow: Workflow, events: [Event]) -> List<Ruling> {
   }
 
   var rulings = List<Ruling>()
-  for position in 0..events.size {
-    rulings.push(rule_on_one(workflow, events, position, last_state(workflow, rulings)))
+  for position, is_opposed in opposition.which_are_opposed(events) {
+    state = last_state(workflow, rulings)
+    rulings.push(rule_on_one(workflow, events[position].action, state, is_opposed))
   }
 
   rulings
@@ -34,16 +36,13 @@ pub fn last_state(workflow: Workflow, rulings: [Ruling]) -> read State {
   if rulings.last() is some(ruling) { ruling.state } else { workflow.start }
 }
 
-fn rule_on_one(workflow: Workflow, events: [Event], position: Size, state: State) -> Ruling {
-  require position < events.size
-  claim follows_rules(workflow, events, position, state, result)
-
-  match events[position].action {
+fn rule_on_one(workflow: Workflow, action: Action, state: State, is_opposed: Bool) -> Ruling {
+  match action {
     :open(_) | :prioritize(_) => Ruling { state }
     :reply => Ruling { state: if state.mode == :running { state } else { workflow.after_reply } }
     :move(move) => {
-      if move.to.mode != :running and find_opponent(events, position) is some(by) {
-        return Ruling { state, objection: :kept_running(by) }
+      if move.to.mode != :running and is_opposed {
+        return Ruling { state, objection: :kept_running }
       }
 
       // Its desk may have seen a different stopped state. The clock has to restart all the same.
@@ -54,41 +53,7 @@ fn rule_on_one(workflow: Workflow, events: [Event], position: Size, state: State
   }
 }
 
-// Finds an event that runs the clock, and is concurrent with the one at `position`.
-fn find_opponent(events: [Event], position: Size) -> Size? {
-  require position < events.size
-  claim if result is some(other) { other < events.size and opposes(events, other, position) }
-  claim if result is none { is_unopposed(events, position) }
-
-  event = events[position]
-  for index, other in events {
-    if not other.action.runs_clock() { continue }
-    if index < position and not event.saw(other) { return index }
-    if index > position and not other.saw(event) { return index }
-  }
-
-  none
-}
-
 // The rest of this file defines the terms that the claims use.
-
-// A history puts each event after all that it saw, so two are concurrent unless the later one saw
-// the earlier.
-spec fn opposes(events: [Event], other: Int, stop: Int) -> Bool {
-  0 <= other < events.size
-    and 0 <= stop < events.size
-    and other != stop
-    and runs(events[other])
-    and not events[max(other, stop)].saw(events[min(other, stop)])
-}
-
-spec fn runs(event: Event) -> Bool {
-  event.action is :reply or (event.action is :move(move) and move.to.mode == :running)
-}
-
-spec fn is_unopposed(events: [Event], stop: Int) -> Bool {
-  every other in 0..events.size { not opposes(events, other, stop) }
-}
 
 // The event at `stop` moved the ticket to `state` unopposed, and nothing up to `now` runs the
 // clock.

@@ -5,13 +5,20 @@ import ./workflow { Action }
 // Desk 0 opens the ticket first. Returns the state after each of the other events.
 fn outcome(lines: [(Desk, Action, [Size; 3])]) -> Text {
   events = events_of([(0, Action.open(low), [0, 0, 0])] + lines)
-  rule_on(support, events)[1..]
-    .map(ruling => match ruling.objection {
-      none => ruling.state.name
-      some(:kept_running(by)) => "{ruling.state.name}(by {by})"
-      some(:not_allowed) => "{ruling.state.name}(not allowed)"
-    })
-    .join(" ")
+  rulings = rule_on(support, events)
+  described = List<Text>.filled_by(events.size, position => {
+    state = rulings[position].state.name
+    match rulings[position].objection {
+      none => state
+      some(:kept_running) => {
+        by = opposition.find_opponent(events, position) else panic("it was opposed")
+        "{state}(by {by})"
+      }
+      some(:not_allowed) => "{state}(not allowed)"
+    }
+  })
+
+  described[1..].join(" ")
 }
 
 test "actions that each saw the one before all stand" {

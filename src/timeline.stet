@@ -3,6 +3,7 @@
 import ./calendar { Calendar, Minute }
 import ./clock { Phase, Tally }
 import ./history { Event, History }
+import ./opposition
 import ./priorities
 import ./states
 import ./workflow { Priority, State, Workflow }
@@ -51,7 +52,9 @@ fn steps_of(workflow: Workflow, events: [Event]) -> List<Step>? {
     priority = events[chosen_by].action.priority() else panic("that event chose a priority")
     is_outranked = events[position].action.priority() is some(wanted) and wanted != priority
     overruling: Overruling? = match ruling.objection {
-      some(:kept_running(by)) => :kept_running(by)
+      some(:kept_running) => {
+        :kept_running(opposition.find_opponent(events, position) else panic("it was opposed"))
+      }
       some(:not_allowed) => :not_allowed
       none => if is_outranked { :outranked(chosen_by) } else { none }
     }
