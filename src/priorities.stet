@@ -1,8 +1,8 @@
 // Decides which priority is in force after each event of a history.
 //
 // A choice of priority replaces the ones that its desk had seen. Of those that are left, which are
-// concurrent, the one with the shortest promise is in force. So a desk can take back its own
-// mistake, but it can't undo a raise that it never heard of.
+// concurrent, the one with the shortest promise is in force, or the earliest of several. So a desk
+// can take back its own mistake, but it can't undo a raise that it never heard of.
 import ./history { Event }
 
 // For each event, returns the position of the event whose priority is then in force. That's none
@@ -24,6 +24,10 @@ pub fn choices_in_force(events: [Event]) -> List<Size?> {
       if is_contender(events, position - 1, other) {
         any choice in contenders { choice.position == other }
       }
+    }
+
+    invariant every j in 0..contenders.size {
+      every i in 0..j { contenders[i].position < contenders[j].position }
     }
 
     if event.action.priority() is some(priority) {
@@ -58,7 +62,8 @@ spec fn is_in_force(events: [Event], now: Int, choice: Size?) -> Bool {
   position = choice else return every other in 0..now + 1 { not is_contender(events, now, other) }
   is_contender(events, now, position) and every other in 0..now + 1 {
     if is_contender(events, now, other) {
-      promise_of(events[position]) <= promise_of(events[other])
+      promise_of(events[position]) < promise_of(events[other])
+        or (promise_of(events[position]) == promise_of(events[other]) and position <= other)
     }
   }
 }

@@ -1,5 +1,5 @@
 import ./history { Desk }
-import ./samples { events_of, high, low, pause, urgent }
+import ./samples { events_of, high, low, pause, urgent, vip }
 import ./workflow { Action }
 
 // Desk 0 opens the ticket first, as "high". Returns the priority after each of the other events.
@@ -22,6 +22,12 @@ test "the more urgent of two concurrent priorities wins, from when it was chosen
     == "urgent urgent"
   expect outcome([(2, :prioritize(low), [1, 0, 0]), (1, :prioritize(urgent), [1, 0, 0])])
     == "low urgent"
+}
+
+test "of concurrent priorities with equal promises, the earlier wins" {
+  expect outcome([(1, :prioritize(vip), [1, 0, 0]), (2, :prioritize(high), [1, 0, 0])]) == "vip vip"
+  expect outcome([(2, :prioritize(high), [1, 0, 0]), (1, :prioritize(vip), [1, 0, 0])])
+    == "high high"
 }
 
 test "taking back a raise leaves another desk's concurrent choice in force" {

@@ -10,6 +10,7 @@ pub const support = Workflow { start: active, after_reply: active }
 
 pub const low = Priority { name: "low", promise: 30 }
 pub const high = Priority { name: "high", promise: 10 }
+pub const vip = Priority { name: "vip", promise: 10 }  // ties with high
 pub const urgent = Priority { name: "urgent", promise: 4 }
 
 pub const pause = Action.move(Move { name: "pause", from: ["active", "escalated"], to: waiting })

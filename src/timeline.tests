@@ -1,5 +1,7 @@
 import ./history { Desk }
-import ./samples { escalate, events_of, high, low, pause, reopen, resolve, resume, support, urgent }
+import ./samples {
+  escalate, events_of, high, low, pause, reopen, resolve, resume, support, urgent, vip,
+}
 import ./workflow { Action }
 
 // The office is open for the first 7 minutes of every 10.
@@ -37,13 +39,13 @@ test "a ticket has no timeline until its opening is known" {
 
 type SampleDesk = Int where 0 <= it <= 2
 type Wait = Int where 0 <= it <= 6
-type Pick = Int where 0 <= it <= 8
+type Pick = Int where 0 <= it <= 9
 type Happening = act(SampleDesk, Pick, Wait) | tell(from: SampleDesk, to: SampleDesk)
 
 // Desks take any action here, even one that their own view of the ticket wouldn't allow.
 fn play(happenings: [Happening]) -> List<Event> {
   actions: List<Action> = [pause, resume, escalate, resolve, reopen, :reply]
-    + [low, high, urgent].map(priority => Action.prioritize(priority))
+    + [low, high, vip, urgent].map(priority => Action.prioritize(priority))
   var events = events_of([(0, :open(high), [0, 0, 0])]), now = 0
   var versions: List<List<Size>> = List.filled(3, [1, 0, 0])
   for happening in happenings {
@@ -95,15 +97,18 @@ fn model_state(events: [Event], count: Int) -> State {
   state
 }
 
-fn model_promise(events: [Event]) -> Int {
+fn model_priority(events: [Event]) -> Priority {
   choices = events.filter(event => event.action is :open(_) | :prioritize(_))
-  var shortest = Int.max_value()
+  var best: Priority? = none
   for choice in choices {
     if choices.any(other => knew(other, choice)) { continue }
-    if choice.action is :open(p) | :prioritize(p) { shortest = min(shortest, p.promise) }
+    if choice.action is :open(p) | :prioritize(p)
+        and p.promise < (best?.promise else Int.max_value()) {
+      best = p
+    }
   }
 
-  shortest
+  best else panic("it's open")
 }
 
 test "a timeline matches a model that goes minute by minute" (happenings: List<Happening>) {
@@ -119,7 +124,7 @@ test "a timeline matches a model that goes minute by minute" (happenings: List<H
       if mode == :running { expected.running += 1 } else { expected.paused += 1 }
     }
 
-    is_late = mode != :resolved and expected.running > model_promise(events[..count])
+    is_late = mode != :resolved and expected.running > model_priority(events[..count]).promise
     if is_late and expected.missed_at is none { expected.missed_at = minute }
   }
 
@@ -137,10 +142,10 @@ test "each step has the model's priority, and only a contested priority is overr
   events = play(happenings)
   timeline = timeline_of(events, events[events.size - 1].at) else panic("it's open")
   for position, step in timeline.steps {
-    promise = model_promise(events[..position + 1])
-    expect step.priority.promise == promise
+    priority = model_priority(events[..position + 1])
+    expect step.priority == priority
     :prioritize(wanted) = step.event.action else continue
-    expect (step.overruling is none) == (wanted.promise == promise)
+    expect (step.overruling is none) == (wanted == priority)
     if events[..position].all(earlier => knew(step.event, earlier)) {
       expect step.overruling is none
     }
