@@ -29,10 +29,26 @@ pub spec fn Calendar.count_working(self, from: Int, to: Int) -> Int {
   if to <= from { 0 } else { @count_working(from, to - 1) + Int(@is_working(to - 1)) }
 }
 
-pub fn Calendar.new() -> Calendar { Calendar { shifts: [] } }
+// Once the office has closed, at `start` or later, it doesn't open again.
+pub spec fn Calendar.has_no_gap_from(self, start: Int) -> Bool {
+  last = @shifts.last() else return true
+  every minute in start..last.end { @is_working(minute) }
+}
+
+pub fn Calendar.new() -> Calendar {
+  claim every minute: Minute { not result.is_working(minute) }
+
+  Calendar { shifts: [] }
+}
 
 // Opens the office for `start..end`. Add shifts in the order of their starts. They may overlap.
 pub fn Calendar.add_shift(edit self, start: Minute, end: Minute) {
+  proved require @has_no_gap_from(start)
+  claim @has_no_gap_from(start)
+  claim every minute: Minute {
+    @is_working(minute) == ((old self).is_working(minute) or start <= minute < end)
+  }
+
   var shift = Shift { start, end, worked_before: 0 }
   if @shifts.last() is some(last) {
     shift.start = max(start, last.end)
@@ -103,4 +119,14 @@ proof fn totals_match_counting(calendar: Calendar, from: Int, to: Int) {
     totals_match_counting(calendar, from, to - 1)
     total_grows_by_the_minute(calendar.shifts, to - 1)
   }
+}
+
+pub proof fn no_gap_after_closing(calendar: Calendar, time: Int) {
+  require every minute: Minute {
+    if calendar.is_working(minute) { minute < time }
+  }
+
+  claim calendar.has_no_gap_from(time)
+
+  if calendar.shifts.last() is some(last) { prove calendar.is_working(last.end - 1) }
 }

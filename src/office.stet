@@ -2,7 +2,7 @@
 // follows.
 import time
 import zone
-import ./calendar { Calendar, Minute }
+import ./calendar { Calendar, Minute, no_gap_after_closing }
 
 pub const minutes_per_day = 24 * 60
 
@@ -38,30 +38,137 @@ pub fn Office.show(self, minute: Minute) -> Text {
 // Lists the working minutes in `from..to`. A minute is one if the office's clocks then show a time
 // within its hours, so a day on which the clocks change can have more of them or fewer.
 pub fn Office.calendar(self, from: Minute, to: Minute) -> Calendar {
+  claim every minute: Minute {
+    result.is_working(minute) == (from <= minute < to and @is_open(minute + @offset_at(minute)))
+  }
+
   week = @hours.sorted_by(hours => hours.opens)
   var calendar = Calendar(), start = from
   while start < to {
-    // Local time is ahead of UTC by the same offset for all of `start..end`.
-    offset = @zone.offset_at(moment_of(start)).seconds.floor_div(60)
-    change = @zone.next_change(moment_of(start))
-    end = if change is some(moment) { min(first_minute_from(moment), to) } else { to }
-
-    for day in day_of(start + offset)..=day_of(end - 1 + offset) {
-      date = time.Date.from_day_number(day)
-      if @holidays.has(date) { continue }
-      midnight = day * minutes_per_day - offset
-      for hours in week {
-        if hours.day != Weekday.all[date.weekday() - 1] { continue }
-        calendar.add_shift(max(midnight + hours.opens, start), min(midnight + hours.closes, end))
-      }
+    invariant from <= start <= max(from, to)
+    invariant every minute: Minute {
+      calendar.is_working(minute)
+        == (from <= minute < start and @is_open(minute + @offset_at(minute)))
     }
 
+    end = @same_offset_until(start, to)
+    @add_days(edit calendar, week, @offset_at(start), start, end)
     start = end
   }
 
   calendar
 }
 
+// How many minutes local time is ahead of UTC.
+fn Office.offset_at(self, minute: Minute) -> Int {
+  @zone.offset_at(moment_of(minute)).seconds.floor_div(60)
+}
+
+fn Office.same_offset_until(self, start: Minute, limit: Minute) -> Minute {
+  require start < limit
+  claim start <= result <= limit
+  claim every minute: Minute {
+    if start <= minute < result { @offset_at(minute) == @offset_at(start) }
+  }
+
+  change = @zone.next_change(moment_of(start)) else return limit
+  min(first_minute_from(change), limit)
+}
+
+// Adds the shifts in `start..end`, throughout which local time is ahead of UTC by `offset`.
+fn Office.add_days(
+  self,
+  edit calendar: Calendar,
+  week: [Hours],
+  offset: Int,
+  start: Minute,
+  end: Minute,
+) {
+  proved require start <= end and is_by_opening(week) and is_permutation(week, @hours)
+  proved require every minute: Minute {
+    if calendar.is_working(minute) { minute < start }
+  }
+
+  claim every minute: Minute {
+    calendar.is_working(minute)
+      == ((old calendar).is_working(minute)
+        or (start <= minute < end and @is_open(minute + offset)))
+  }
+
+  for day in day_of(start + offset)..day_of(end - 1 + offset) + 1 {
+    invariant every minute: Minute {
+      calendar.is_working(minute)
+        == ((old calendar).is_working(minute)
+          or (start <= minute < end
+            and minute + offset < day * minutes_per_day
+            and @is_open(minute + offset)))
+    }
+
+    date = time.Date.from_day_number(day)
+    if @holidays.has(date) { continue }
+    midnight = day * minutes_per_day - offset
+    add_day(edit calendar, week, Weekday.all[date.weekday() - 1], midnight, start, end)
+  }
+}
+
+fn add_day(
+  edit calendar: Calendar,
+  week: [Hours],
+  day: Weekday,
+  midnight: Int,
+  start: Minute,
+  end: Minute,
+) {
+  proved require is_by_opening(week)
+  proved require every minute: Minute {
+    if calendar.is_working(minute) { minute < max(midnight, start) }
+  }
+
+  claim every minute: Minute {
+    calendar.is_working(minute)
+      == ((old calendar).is_working(minute)
+        or (start <= minute < end and is_within(week, day, minute - midnight)))
+  }
+
+  proof no_gap_after_closing(calendar, max(midnight, start))
+  for index, hours in week {
+    invariant every later in week[index..] {
+      calendar.has_no_gap_from(max(midnight + later.opens, start))
+    }
+
+    invariant every minute: Minute {
+      calendar.is_working(minute)
+        == ((old calendar).is_working(minute)
+          or (start <= minute < end and is_within(week[..index], day, minute - midnight)))
+    }
+
+    if hours.day != day { continue }
+    calendar.add_shift(max(midnight + hours.opens, start), min(midnight + hours.closes, end))
+  }
+}
+
 fn day_of(local_minute: Int) -> Int { local_minute.floor_div(minutes_per_day) }
 fn moment_of(minute: Minute) -> Moment { Moment.from_seconds(minute * 60) }
 fn first_minute_from(moment: Moment) -> Minute { moment.seconds().ceil_div(60) }
+
+// The rest of this file defines the terms that the claims use.
+
+// `local_minute` is what the office's clocks show, as minutes since 1970 began.
+spec fn Office.is_open(self, local_minute: Int) -> Bool {
+  day = time.DayNumber.of(local_minute.floor_div(minutes_per_day)) else return false
+  date = time.Date.from_day_number(day)
+  not @holidays.has(date)
+    and is_within(@hours, Weekday.all[date.weekday() - 1], local_minute.floor_mod(minutes_per_day))
+}
+
+spec fn is_within(week: [Hours], day: Weekday, minute_of_day: Int) -> Bool {
+  any hours in week {
+    hours.day == day and hours.opens <= minute_of_day < hours.closes
+  }
+}
+
+spec fn is_by_opening(week: [Hours]) -> Bool {
+  every j in 0..week.size {
+    every i in 0..j { week[i].opens <= week[j].opens }
+  }
+}
