@@ -15,14 +15,48 @@ pub type Replica {
   claim every maker, log in @logs {
     every number, event in log { event.desk == maker and event.number == number }
   }
+  // Each ticket's history has exactly that ticket's events from the logs.
+  claim every ticket, history in @histories {
+    every event in history.events { event.ticket == ticket and is_logged(@logs, event) }
+  }
+  claim every log in @logs {
+    every event in log {
+      @histories.get(event.ticket) is some(history) and history.events.has(event)
+    }
+  }
+  // Nothing is ever lost.
+  claim every method { @holds_all_of(old self) }
+
+spec fn is_logged(logs: [List<Event>], event: Event) -> Bool {
+  logs.get(event.desk) is some(log) and log.get(event.number) == event
+}
+
+pub spec fn Replica.holds(self, event: Event) -> Bool { is_logged(@logs, event) }
+
+pub spec fn Replica.holds_all_of(self, other: Replica) -> Bool {
+  every event: Event {
+    if other.holds(event) { @holds(event) }
+  }
+}
+
+// It holds what `before` did, and `event`, and nothing else.
+pub spec fn Replica.has_gained(self, before: Replica, event: Event) -> Bool {
+  not before.holds(event)
+    and every other: Event { @holds(other) == (before.holds(other) or other == event) }
+}
 
 pub fn Replica.new(desk: Desk, desk_count: Size) -> Replica {
   require desk < desk_count
+  claim every event: Event { not result.holds(event) }
 
   Replica { desk, logs: List.filled(desk_count, []), histories: Map() }
 }
 
 pub fn Replica.version(self) -> Version { @logs.map(log => log.size) }
+
+pub fn Replica.events_on(self, ticket: Str) -> [Event] {
+  if @histories.get(ticket) is some(history) { history.events } else { [] }
+}
 
 // Records an action of this desk's own, if the workflow allows it as far as this desk knows.
 pub fn Replica.record(
@@ -33,8 +67,23 @@ pub fn Replica.record(
   now: Minute,
 ) -> Event {
   claim if fails { identical(self, old self) }
+  claim if action is :reply { succeeds }
+  claim if succeeds {
+    result.ticket == ticket and result.action == action and result.desk == @desk
+  }
 
-  known: [Event] = if @histories.get(ticket) is some(history) { history.events } else { [] }
+  claim if succeeds { @has_gained(old self, result) }
+
+  // Its record of what it saw is true: it counts the events that this desk held, and no others.
+  claim if succeeds {
+    every other: Event {
+      result.saw(other) == any held: Event {
+        (old self).holds(held) and held.desk == other.desk and held.number == other.number
+      }
+    }
+  }
+
+  known = @events_on(ticket)
   if refusal(workflow, known, action) is some(reason) { fail reason }
   event = Event {
     ticket,
@@ -73,10 +122,12 @@ fn refusal(workflow: Workflow, known: [Event], action: Action) -> Refusal? {
 // is dropped, and its sender offers it again later.
 pub fn Replica.accept(edit self, event: Event) {
   claim if old @is_next(event) {
-    @logs[event.desk] == old @logs[event.desk] + [event]
+    @logs[event.desk] == old @logs[event.desk] + [event] and @has_gained(old self, event)
   } else {
     identical(self, old self)
   }
+
+  claim if (old self).holds(event) { identical(self, old self) }
 
   if @is_next(event) { @store(event) }
 }
@@ -87,6 +138,7 @@ fn Replica.is_next(self, event: Event) -> Bool {
 
 fn Replica.store(edit self, event: Event) {
   require event.number == @logs[event.desk].size
+  claim @has_gained(old self, event)
 
   @logs[event.desk].push(event)
   @histories.get_or_insert(event.ticket, History()).add(event)
