@@ -25,7 +25,7 @@ pub fn Event.is_in(self, version: Version) -> Bool {
 
 pub fn Event.saw(self, other: Event) -> Bool { other.is_in(@seen) }
 
-fn Event.is_before(self, other: Event) -> Bool {
+pub fn Event.is_before(self, other: Event) -> Bool {
   (@at, @rank, @desk) < (other.at, other.rank, other.desk)
 }
 
@@ -33,21 +33,38 @@ pub type History { pub readonly events: List<Event> }
   claim every i in 0..@events.size {
     every j in 0..i { @events[j].is_before(@events[i]) }
   }
+  // Each event comes after all that it saw.
+  claim every i in 0..@events.size {
+    every j in 0..i + 1 { not @events[j].saw(@events[i]) }
+  }
 
 pub fn History.new() -> History { History { events: [] } }
 
+// Says whether this event would have a place of its own, after all that it saw.
+pub fn History.has_place_for(self, event: Event) -> Bool {
+  claim result == every other in @events { is_placed_rightly(event, other) }
+
+  later = @events[@events.partition_point(other => other.is_before(event))..]
+  later.all(other => event.is_before(other) and not event.saw(other))
+}
+
+// They don't tie, and `event` is the later one if it saw `other`.
+pub spec fn is_placed_rightly(event: Event, other: Event) -> Bool {
+  other.is_before(event) or (event.is_before(other) and not event.saw(other))
+}
+
 pub fn History.add(edit self, take event: Event) {
+  proved require not event.saw(event)
+  proved require every other in @events {
+    is_placed_rightly(event, other) and is_placed_rightly(other, event)
+  }
+
   claim @events.size == old @events.size + 1
   claim every other: Event {
     @events.has(other) == (other == old event or (old @events).has(other))
   }
 
-  position = @events.partition_point(other => other.is_before(event))
-  if @events.get(position) is some(next) and not event.is_before(next) {
-    panic("an event is added once, and a desk gives each of a ticket's events its own rank")
-  }
-
-  @events.insert(position, event)
+  @events.insert(@events.partition_point(other => other.is_before(event)), event)
 }
 
 // The order in which events arrive makes no difference.

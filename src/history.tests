@@ -23,3 +23,12 @@ test "events are ordered by time, rank and desk, however they arrive" (
   for event in arrivals { history.add(event) }
   expect history.events == expected
 }
+
+test "there's no place for an event that ties with another, or comes before one that it saw" {
+  var history = History()
+  history.add(reply(5, 1, 0))
+  expect history.has_place_for(reply(4, 1, 1))
+  expect history.has_place_for(reply(5, 2, 1, seen: [1]))
+  expect not history.has_place_for(reply(4, 2, 1, seen: [1]))
+  expect not history.has_place_for(reply(5, 1, 0))
+}

@@ -1,6 +1,6 @@
 // One desk's copy of every ticket's history. This is all that a desk saves, so it survives a crash.
 import ./calendar { Minute }
-import ./history { Desk, Event, History, Version }
+import ./history { Desk, Event, History, Version, is_placed_rightly }
 import ./states
 import ./workflow { Action, State, Workflow }
 
@@ -24,11 +24,23 @@ pub type Replica {
       @histories.get(event.ticket) is some(history) and history.events.has(event)
     }
   }
+  // It holds all that its events saw.
+  claim every log in @logs {
+    every event in log { reaches(@logs, event.seen) }
+  }
+  // The rank that a new event gets puts it last.
+  claim every _, history in @histories {
+    every event in history.events { event.rank <= history.events.size }
+  }
   // Nothing is ever lost.
   claim every method { @holds_all_of(old self) }
 
 spec fn is_logged(logs: [List<Event>], event: Event) -> Bool {
   logs.get(event.desk) is some(log) and log.get(event.number) == event
+}
+
+spec fn reaches(logs: [List<Event>], version: Version) -> Bool {
+  every desk, count in version { desk < logs.size and count <= logs[desk].size }
 }
 
 pub spec fn Replica.holds(self, event: Event) -> Bool { is_logged(@logs, event) }
@@ -74,6 +86,11 @@ pub fn Replica.record(
 
   claim if succeeds { @has_gained(old self, result) }
 
+  // It's dated now, unless this desk knows of a later event.
+  claim if succeeds and (old self).events_on(ticket).all(event => event.at <= now) {
+    result.at == now
+  }
+
   // Its record of what it saw is true: it counts the events that this desk held, and no others.
   claim if succeeds {
     every other: Event {
@@ -90,7 +107,7 @@ pub fn Replica.record(
     action,
     // Even if this desk's clock is slow, the event has to follow those that it saw.
     at: max(now, known.last()?.at else now),
-    rank: if action is :open(_) { 0 } else { known.size + 1 },
+    rank: if action is :open(_) and known.is_empty() { 0 } else { known.size + 1 },
     desk: @desk,
     number: @logs[@desk].size,
     seen: @version(),
@@ -129,15 +146,25 @@ pub fn Replica.accept(edit self, event: Event) {
 
   claim if (old self).holds(event) { identical(self, old self) }
 
-  if @is_next(event) { @store(event) }
+  if not @is_next(event) { return }
+  if not @has_place_for(event) { panic("a desk ranks an event just after those that it saw") }
+  @store(event)
 }
 
 fn Replica.is_next(self, event: Event) -> Bool {
   event.number == @logs[event.desk].size and covers(@version(), event.seen)
 }
 
+fn Replica.has_place_for(self, event: Event) -> Bool {
+  history = @histories.get(event.ticket) else return event.rank <= 1
+  event.rank <= history.events.size + 1 and history.has_place_for(event)
+}
+
 fn Replica.store(edit self, event: Event) {
   require event.number == @logs[event.desk].size
+  proved require reaches(@logs, event.seen)
+  proved require event.rank <= @events_on(event.ticket).size + 1
+  proved require every other in @events_on(event.ticket) { is_placed_rightly(event, other) }
   claim @has_gained(old self, event)
 
   @logs[event.desk].push(event)

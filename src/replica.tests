@@ -60,3 +60,10 @@ test "a desk with a slow clock doesn't date an action before one that it saw" {
   _ = second.act(resolve, 7)
   expect second.story() == "open low@10, resolve@10"
 }
+
+test "an opening follows a reply that its own desk already held" {
+  var desk = Replica(0, 1)
+  _ = desk.act(:reply)
+  _ = desk.act(:open(low))
+  expect desk.story() == "reply@0, open low@0"
+}
