@@ -14,15 +14,23 @@ pub type Message = poll | holds(Version) | events(List<Event>)
 
 pub data Envelope { from: Desk, to: Desk, message: Message }
 
+spec fn Envelope.carries(self, event: Event) -> Bool {
+  @message is :events(events) and events.has(event)
+}
+
 pub type Node {
   pub readonly replica: Replica,
   confirmed: List<Version>,  // what each peer has said that it holds. A crash loses this.
 }
+  // No message makes a desk lose an event.
+  claim every method { @replica.holds_all_of(old @replica) }
 
 pub fn Node.new(desk: Desk, desk_count: Size) -> Node { Node.restore(Replica(desk, desk_count)) }
 
 // Starts a node from what it had saved.
 pub fn Node.restore(take replica: Replica) -> Node {
+  claim identical(result.replica, old replica)
+
   desk_count = replica.version().size
   Node { replica, confirmed: List.filled(desk_count, List.filled(desk_count, 0)) }
 }
@@ -35,12 +43,31 @@ pub fn Node.act(
   action: Action,
   now: Minute,
 ) -> List<Envelope> {
+  claim if fails { identical(self, old self) }
+  claim if succeeds {
+    any saved: Event {
+      saved.ticket == ticket
+        and saved.action == action
+        and @replica.has_gained(old @replica, saved)
+        and every envelope in result { envelope.message is :events([sent]) and sent == saved }
+    }
+  }
+
   event = @replica.record(workflow, ticket, action, now)
   @peers().map(peer => @envelope(peer, :events([event])))
 }
 
 // Returns the answer, if there is one.
 pub fn Node.receive(edit self, envelope: Envelope) -> Envelope? {
+  // It learns only the events in the message, and passes on only ones that it holds.
+  claim every event: Event {
+    if @replica.holds(event) { (old @replica).holds(event) or envelope.carries(event) }
+  }
+
+  claim every event: Event {
+    if result is some(answer) and answer.carries(event) { @replica.holds(event) }
+  }
+
   peer = envelope.from
   match envelope.message {
     :poll => @envelope(peer, :holds(@replica.version()))

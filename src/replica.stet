@@ -1,6 +1,6 @@
 // One desk's copy of every ticket's history. This is all that a desk saves, so it survives a crash.
 import ./calendar { Minute }
-import ./history { Desk, Event, History, Version, is_placed_rightly }
+import ./history { Desk, Event, History, Version, is_placed_rightly, same_events_make_same_history }
 import ./states
 import ./workflow { Action, State, Workflow }
 
@@ -144,6 +144,7 @@ pub fn Replica.accept(edit self, event: Event) {
     identical(self, old self)
   }
 
+  // A repeat changes nothing.
   claim if (old self).holds(event) { identical(self, old self) }
 
   if not @is_next(event) { return }
@@ -152,6 +153,8 @@ pub fn Replica.accept(edit self, event: Event) {
 }
 
 fn Replica.is_next(self, event: Event) -> Bool {
+  claim result == (@logs.get(event.desk)?.size == event.number and reaches(@logs, event.seen))
+
   event.number == @logs[event.desk].size and covers(@version(), event.seen)
 }
 
@@ -173,6 +176,11 @@ fn Replica.store(edit self, event: Event) {
 
 // Returns the events that someone with this version lacks, in an order that they can accept.
 pub fn Replica.events_beyond(self, version: Version) -> List<Event> {
+  claim every event in result { @holds(event) and not event.is_in(version) }
+  claim every event: Event {
+    if @holds(event) and not event.is_in(version) { result.has(event) }
+  }
+
   var missing = List<Event>()
   for maker, log in @logs {
     if version[maker] < log.size { missing.extend(log[version[maker]..]) }
@@ -186,4 +194,17 @@ pub fn Replica.events_beyond(self, version: Version) -> List<Event> {
 // Says whether someone with `version` holds all that someone with `other` does.
 pub fn covers(version: Version, other: Version) -> Bool {
   every desk, count in other { count <= version[desk] }
+}
+
+// Desks that hold the same events have the same history of every ticket.
+pub proof fn same_events_make_same_histories(a: Replica, b: Replica, ticket: Text) {
+  require a.holds_all_of(b) and b.holds_all_of(a)
+  claim identical(a.events_on(ticket), b.events_on(ticket))
+
+  prove every event in a.events_on(ticket) { a.holds(event) and b.events_on(ticket).has(event) }
+  prove every event in b.events_on(ticket) { b.holds(event) and a.events_on(ticket).has(event) }
+
+  if a.histories.get(ticket) is some(ours) and b.histories.get(ticket) is some(theirs) {
+    same_events_make_same_history(ours, theirs)
+  }
 }
