@@ -90,7 +90,7 @@ spec fn phase_at(phases: [Phase], minute: Int) -> Phase? {
 }
 
 // Looks at each minute before `end`, and counts the working ones in which the clock ran, or didn't.
-spec fn count_minutes(calendar: Calendar, phases: [Phase], end: Int, is_running: Bool) -> Int {
+pub spec fn count_minutes(calendar: Calendar, phases: [Phase], end: Int, is_running: Bool) -> Int {
   decreases end - (phases.first()?.since else end)
 
   if phases.size == 0 or end <= phases[0].since { return 0 }
@@ -106,7 +106,12 @@ spec fn is_late(calendar: Calendar, phases: [Phase], minute: Int) -> Bool {
     and count_minutes(calendar, phases, minute + 1, is_running: true) > phase.promise
 }
 
-spec fn is_first_late(calendar: Calendar, phases: [Phase], end: Int, missed_at: Minute?) -> Bool {
+pub spec fn is_first_late(
+  calendar: Calendar,
+  phases: [Phase],
+  end: Int,
+  missed_at: Minute?,
+) -> Bool {
   first = phases.first() else return missed_at is none
   late = missed_at
     else return every minute in first.since..end { not is_late(calendar, phases, minute) }
@@ -154,4 +159,60 @@ proof fn counts_add_up(calendar: Calendar, phases: [Phase], end: Int) {
     == calendar.count_working(phases[0].since, end)
 
   if phases[0].since < end { counts_add_up(calendar, phases, end - 1) }
+}
+
+// Phases that begin at the end or later make no difference.
+pub proof fn later_phases_are_ignored(
+  calendar: Calendar,
+  phases: [Phase],
+  kept: Int,
+  end: Int,
+  missed_at: Minute?,
+) {
+  require 0 < kept <= phases.size
+  require every later in kept..phases.size { end <= phases[later].since }
+  require is_first_late(calendar, phases[..kept], end, missed_at)
+  claim count_minutes(calendar, phases, end, true)
+    == count_minutes(calendar, phases[..kept], end, true)
+  claim count_minutes(calendar, phases, end, false)
+    == count_minutes(calendar, phases[..kept], end, false)
+  claim is_first_late(calendar, phases, end, missed_at)
+
+  counts_ignore_later_phases(calendar, phases, kept, end, true)
+  counts_ignore_later_phases(calendar, phases, kept, end, false)
+  prove every minute in phases[0].since..end {
+    is_late(calendar, phases, minute) == is_late(calendar, phases[..kept], minute)
+  } by {
+    minute_ignores_later_phases(phases, kept, minute)
+    counts_ignore_later_phases(calendar, phases, kept, minute + 1, true)
+  }
+}
+
+proof fn minute_ignores_later_phases(phases: [Phase], kept: Int, minute: Int) {
+  require 0 <= kept <= phases.size
+  require every later in kept..phases.size { minute < phases[later].since }
+  claim phase_at(phases, minute) == phase_at(phases[..kept], minute)
+
+  if kept < phases.size {
+    minute_ignores_later_phases(phases[..phases.size - 1], kept, minute)
+  }
+}
+
+proof fn counts_ignore_later_phases(
+  calendar: Calendar,
+  phases: [Phase],
+  kept: Int,
+  end: Int,
+  is_running: Bool,
+) {
+  require 0 < kept <= phases.size
+  require every later in kept..phases.size { end <= phases[later].since }
+  decreases end - phases[0].since
+  claim count_minutes(calendar, phases, end, is_running)
+    == count_minutes(calendar, phases[..kept], end, is_running)
+
+  if phases[0].since < end {
+    minute_ignores_later_phases(phases, kept, end - 1)
+    counts_ignore_later_phases(calendar, phases, kept, end - 1, is_running)
+  }
 }

@@ -43,7 +43,7 @@ pub fn choices_in_force(events: [Event]) -> List<Size?> {
 
 type Choice { position: Size, promise: Size }
 
-spec fn chooses(event: Event) -> Bool { event.action is :open(_) | :prioritize(_) }
+pub spec fn chooses(event: Event) -> Bool { event.action is :open(_) | :prioritize(_) }
 
 spec fn promise_of(event: Event) -> Int {
   if event.action is :open(priority) | :prioritize(priority) { priority.promise } else { 0 }

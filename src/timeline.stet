@@ -1,7 +1,7 @@
 // Merges a ticket's history into its timeline. The result depends on nothing but the arguments, so
 // desks that hold the same events agree.
 import ./calendar { Calendar, Minute }
-import ./clock { Phase, Tally }
+import ./clock { Phase, Tally, count_minutes, is_first_late }
 import ./history { Event, History }
 import ./opposition
 import ./priorities
@@ -25,8 +25,37 @@ pub data Timeline { steps: List<Step>, tally: Tally }
 // Returns none if the history doesn't have the ticket's opening yet.
 pub fn merge(workflow: Workflow, calendar: Calendar, history: History, now: Minute) -> Timeline? {
   require history.events.all(event => event.at <= now)
+  claim (result is none) == not history.events.any(event => priorities.chooses(event))
+  claim if result is some(merged) { tells_history(history.events, merged.steps) }
+  claim if result is some(merged) { counts_each_minute_once(calendar, merged, now) }
+  claim if result is some(merged) {
+    is_first_late(
+      calendar,
+      phases_of(merged.steps),
+      end_of_life(merged.steps, now),
+      merged.tally.missed_at,
+    )
+  }
 
-  var steps = try steps_of(workflow, history.events)
+  time_steps(calendar, try steps_of(workflow, history.events), now)
+}
+
+fn time_steps(calendar: Calendar, take steps: List<Step>, now: Minute) -> Timeline {
+  proved require steps.size > 0 and steps[steps.size - 1].event.at <= now
+  proved require every j in 0..steps.size {
+    every i in 0..j { steps[i].event.at <= steps[j].event.at }
+  }
+
+  proved require every step in steps { step.minutes == 0 }
+  claim differ_only_in_minutes(result.steps, old steps)
+  claim counts_each_minute_once(calendar, result, now)
+  claim is_first_late(
+    calendar,
+    phases_of(result.steps),
+    end_of_life(result.steps, now),
+    result.tally.missed_at,
+  )
+
   phases = steps.map(step => {
     Phase { since: step.event.at, mode: step.state.mode, promise: step.priority.promise }
   })
@@ -35,14 +64,35 @@ pub fn merge(workflow: Workflow, calendar: Calendar, history: History, now: Minu
   last = life[life.size - 1]
   end = if last.mode == :resolved { last.since } else { now }
   for index, phase in life {
+    invariant differ_only_in_minutes(steps, old steps)
+    invariant every i in 0..steps.size {
+      steps[i].minutes
+        == if i < index {
+          calendar.count_working(life[i].since, life.get(i + 1)?.since else end)
+        } else {
+          0
+        }
+    }
+
     steps[index].minutes =
       calendar.working_minutes(phase.since, life.get(index + 1)?.since else end)
   }
 
-  Timeline { steps, tally: clock.tally(calendar, life, end) }
+  tally = clock.tally(calendar, life, end)
+  prove phases_of(steps) == phases
+  proof life_ends_at(steps, life.size, now)
+  prove end_of_life(steps, now) == end
+  proof clock.later_phases_are_ignored(calendar, phases, life.size, end, tally.missed_at)
+  Timeline { steps, tally }
 }
 
 fn steps_of(workflow: Workflow, events: [Event]) -> List<Step>? {
+  claim (result is none) == not events.any(event => priorities.chooses(event))
+  claim if result is some(steps) { tells_history(events, steps) }
+  claim if result is some(steps) {
+    every step in steps { step.minutes == 0 }
+  }
+
   choices = priorities.choices_in_force(events)
   opening = try choices.find_where(choice => choice is not none)
   var steps = List<Step>()
@@ -76,4 +126,61 @@ fn life_size(phases: [Phase]) -> Size {
 
   last_unresolved = phases.find_last_where(phase => phase.mode != :resolved) else -1
   min(last_unresolved + 2, phases.size)
+}
+
+// The rest of this file defines the terms that the claims use, and proves facts about them.
+
+spec fn tells_history(events: [Event], steps: [Step]) -> Bool {
+  steps.size == events.size and every i, step in steps { step.event == events[i] }
+}
+
+// A life goes on until now, unless it ends with a run of resolved steps. Then the first ends it.
+spec fn end_of_life(steps: [Step], now: Int) -> Int {
+  last = steps.last() else return now
+  if last.state.mode == :resolved {
+    end_of_life(steps[..steps.size - 1], last.event.at)
+  } else {
+    now
+  }
+}
+
+spec fn phases_of(steps: [Step]) -> [Phase] {
+  steps.map(step => Phase {
+    since: step.event.at,
+    mode: step.state.mode,
+    promise: step.priority.promise,
+  })
+}
+
+spec fn counts_each_minute_once(calendar: Calendar, merged: Timeline, now: Int) -> Bool {
+  steps = merged.steps
+  first = steps.first() else return false
+  end = end_of_life(steps, now)
+  merged.tally.running + merged.tally.paused == calendar.count_working(first.event.at, end)
+    and merged.tally.running == count_minutes(calendar, phases_of(steps), end, is_running: true)
+    and merged.tally.paused == count_minutes(calendar, phases_of(steps), end, is_running: false)
+    and every i, step in steps {
+      step.minutes == calendar.count_working(
+        step.event.at,
+        if i + 1 < steps.size { min(steps[i + 1].event.at, end) } else { end },
+      )
+    }
+}
+
+spec fn differ_only_in_minutes(a: [Step], b: [Step]) -> Bool {
+  a.size == b.size and every i in 0..a.size { a[i] == Step { ..b[i], minutes: a[i].minutes } }
+}
+
+proof fn life_ends_at(steps: [Step], size: Int, now: Int) {
+  require 0 < size <= steps.size
+  require size == steps.size or every i in size - 1..steps.size { steps[i].state.mode == :resolved }
+  require size == 1
+    or steps[size - 1].state.mode != :resolved
+    or steps[size - 2].state.mode != :resolved
+  claim end_of_life(steps, now)
+    == if steps[size - 1].state.mode == :resolved { steps[size - 1].event.at } else { now }
+
+  if size < steps.size {
+    life_ends_at(steps[..steps.size - 1], size, steps[steps.size - 1].event.at)
+  }
 }
