@@ -58,7 +58,7 @@ spec fn is_contender(events: [Event], now: Int, position: Int) -> Bool {
     }
 }
 
-spec fn is_in_force(events: [Event], now: Int, choice: Size?) -> Bool {
+pub spec fn is_in_force(events: [Event], now: Int, choice: Size?) -> Bool {
   position = choice else return every other in 0..now + 1 { not is_contender(events, now, other) }
   is_contender(events, now, position) and every other in 0..now + 1 {
     if is_contender(events, now, other) {

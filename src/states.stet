@@ -19,7 +19,9 @@ pub fn rule_on(workflow: Workflow, events: [Event]) -> List<Ruling> {
   // Whenever the clock is stopped, some action stopped it that nobody disagreed with.
   claim every i in 0..events.size {
     if result[i].state.mode != :running {
-      any stop in 0..i + 1 { holds_clock(events, stop, i, result[i].state) }
+      any stop in 0..i + 1 {
+        holds_clock(events, stop, i, result[i].state) and result[stop].objection is none
+      }
     }
   }
 
@@ -57,7 +59,7 @@ fn rule_on_one(workflow: Workflow, action: Action, state: State, is_opposed: Boo
 
 // The event at `stop` moved the ticket to `state` unopposed, and nothing up to `now` runs the
 // clock.
-spec fn holds_clock(events: [Event], stop: Int, now: Int, state: State) -> Bool {
+pub spec fn holds_clock(events: [Event], stop: Int, now: Int, state: State) -> Bool {
   0 <= stop <= now < events.size
     and events[stop].action is :move(move)
     and move.to == state
@@ -69,7 +71,7 @@ spec fn state_before(workflow: Workflow, rulings: [Ruling], position: Int) -> St
   if 0 < position <= rulings.size { rulings[position - 1].state } else { workflow.start }
 }
 
-spec fn follows_rules(
+pub spec fn follows_rules(
   workflow: Workflow,
   events: [Event],
   position: Int,
@@ -89,7 +91,10 @@ spec fn follows_rules(
     move.from.has(before.name) and is_unopposed(events, position)
   }
 
-  (ruling.objection is none) == stands and ruling.state == if stands { move.to } else { before }
+  is_kept_running = move.to.mode != :running and not is_unopposed(events, position)
+  (ruling.objection is none) == stands
+    and (ruling.objection is some(:kept_running)) == is_kept_running
+    and ruling.state == if stands { move.to } else { before }
 }
 
 // If the ticket ends up resolved, then that was done by someone who had seen every reply.

@@ -3,9 +3,9 @@
 import ./calendar { Calendar, Minute }
 import ./clock { Phase, Tally, count_minutes, is_first_late }
 import ./history { Event, History }
-import ./opposition
-import ./priorities
-import ./states
+import ./opposition { opposes, runs }
+import ./priorities { chooses, is_in_force }
+import ./states { Objection, Ruling, follows_rules, holds_clock }
 import ./workflow { Priority, State, Workflow }
 
 // Why an action had no effect. `by` is a position in the timeline.
@@ -25,9 +25,17 @@ pub data Timeline { steps: List<Step>, tally: Tally }
 // Returns none if the history doesn't have the ticket's opening yet.
 pub fn merge(workflow: Workflow, calendar: Calendar, history: History, now: Minute) -> Timeline? {
   require history.events.all(event => event.at <= now)
-  claim (result is none) == not history.events.any(event => priorities.chooses(event))
-  claim if result is some(merged) { tells_history(history.events, merged.steps) }
+  claim (result is none) == not history.events.any(event => chooses(event))
+
+  // Each event has one step, with the state and the priority that README.md's rules give.
+  claim if result is some(merged) { tells_history(workflow, history.events, merged.steps) }
+
+  // These are SPEC.md's three rules.
   claim if result is some(merged) { counts_each_minute_once(calendar, merged, now) }
+  claim if result is some(merged) { hides_no_reply(merged.steps) }
+  claim if result is some(merged) { runs_through_disagreement(merged.steps) }
+
+  // The missed deadline is the first late minute of its life.
   claim if result is some(merged) {
     is_first_late(
       calendar,
@@ -37,7 +45,12 @@ pub fn merge(workflow: Workflow, calendar: Calendar, history: History, now: Minu
     )
   }
 
-  time_steps(calendar, try steps_of(workflow, history.events), now)
+  steps = try steps_of(workflow, history.events)
+  spec untimed = steps
+  timed = time_steps(calendar, steps, now)
+  proof minutes_change_no_ruling(workflow, history.events, timed.steps, untimed)
+  proof rulings_keep_the_rules(workflow, history, timed.steps)
+  timed
 }
 
 fn time_steps(calendar: Calendar, take steps: List<Step>, now: Minute) -> Timeline {
@@ -87,8 +100,9 @@ fn time_steps(calendar: Calendar, take steps: List<Step>, now: Minute) -> Timeli
 }
 
 fn steps_of(workflow: Workflow, events: [Event]) -> List<Step>? {
-  claim (result is none) == not events.any(event => priorities.chooses(event))
-  claim if result is some(steps) { tells_history(events, steps) }
+  claim (result is none) == not events.any(event => chooses(event))
+  claim if result is some(steps) { tells_history(workflow, events, steps) }
+  claim if result is some(steps) { has_only_unopposed_stops(events, steps) }
   claim if result is some(steps) {
     every step in steps { step.minutes == 0 }
   }
@@ -96,7 +110,16 @@ fn steps_of(workflow: Workflow, events: [Event]) -> List<Step>? {
   choices = priorities.choices_in_force(events)
   opening = try choices.find_where(choice => choice is not none)
   var steps = List<Step>()
-  for position, ruling in states.rule_on(workflow, events) {
+  rulings = states.rule_on(workflow, events)
+  for position, ruling in rulings {
+    invariant steps.size == position
+    invariant every i, step in steps {
+      step.event == events[i] and step.minutes == 0 and ruling_of(step) == rulings[i]
+    }
+
+    invariant every i, step in steps { names_true_opponent(events, i, step) }
+    invariant every i, step in steps { has_right_priority(events, i, step) }
+
     // A reply is only dated before the opening if its desk's clock is slow.
     chosen_by = choices[position] else opening
     priority = events[chosen_by].action.priority() else panic("that event chose a priority")
@@ -110,6 +133,7 @@ fn steps_of(workflow: Workflow, events: [Event]) -> List<Step>? {
     }
 
     steps.push(Step { event: events[position], overruling, state: ruling.state, priority })
+    prove takes_priority_from(events, position, steps[position], chosen_by)
   }
 
   steps
@@ -130,8 +154,97 @@ fn life_size(phases: [Phase]) -> Size {
 
 // The rest of this file defines the terms that the claims use, and proves facts about them.
 
-spec fn tells_history(events: [Event], steps: [Step]) -> Bool {
-  steps.size == events.size and every i, step in steps { step.event == events[i] }
+spec fn tells_history(workflow: Workflow, events: [Event], steps: [Step]) -> Bool {
+  steps.size == events.size and every i, step in steps {
+    step.event == events[i]
+      and follows_rules(workflow, events, i, state_before(workflow, steps, i), ruling_of(step))
+      and names_true_opponent(events, i, step)
+      and has_right_priority(events, i, step)
+  }
+}
+
+spec fn state_before(workflow: Workflow, steps: [Step], position: Int) -> State {
+  if 0 < position <= steps.size { steps[position - 1].state } else { workflow.start }
+}
+
+spec fn ruling_of(step: Step) -> Ruling {
+  objection: Objection? = match step.overruling {
+    some(:kept_running(_)) => :kept_running
+    some(:not_allowed) => :not_allowed
+    some(:outranked(_)) | none => none
+  }
+
+  Ruling { state: step.state, objection }
+}
+
+spec fn names_true_opponent(events: [Event], position: Int, step: Step) -> Bool {
+  if step.overruling is some(:kept_running(by)) { opposes(events, by, position) } else { true }
+}
+
+spec fn has_right_priority(events: [Event], position: Int, step: Step) -> Bool {
+  any source: Size { takes_priority_from(events, position, step, source) }
+}
+
+// A step has the priority in force, or the opening's if there's none yet. It's outranked exactly if
+// it chose another.
+spec fn takes_priority_from(events: [Event], position: Int, step: Step, source: Size) -> Bool {
+  choice = events.get(source) else return false
+  is_before_opening = position < source and every i in 0..source { not chooses(events[i]) }
+  chose_another =
+    step.event.action is :open(wanted) | :prioritize(wanted) and wanted != step.priority
+  (is_in_force(events, position, source) or is_before_opening)
+    and (choice.action is :open(chosen) | :prioritize(chosen) and chosen == step.priority)
+    and if step.overruling is some(:outranked(by)) {
+      chose_another and by == source
+    } else {
+      not chose_another
+    }
+}
+
+// If the ticket ends up resolved, that's by a resolution that stands, and had seen every reply.
+spec fn hides_no_reply(steps: [Step]) -> Bool {
+  last = steps.last() else return true
+  last.state.mode != :resolved or any resolution in steps {
+    resolution.event.action is :move(move)
+      and move.to == last.state
+      and resolution.overruling is none
+      and every reply in steps {
+        if reply.event.action is :reply { resolution.event.saw(reply.event) }
+      }
+  }
+}
+
+// A pause or a resolution is overruled if a concurrent action runs the clock. The clock runs after
+// each action that runs it, and then until a move that stands.
+spec fn runs_through_disagreement(steps: [Step]) -> Bool {
+  every i, step in steps {
+    is_disputed(steps, step.event) == (step.overruling is some(:kept_running(_)))
+      and if step.state.mode != :running {
+        not runs(step.event)
+          and ((i > 0 and steps[i - 1].state.mode != :running)
+            or (stops(step.event) and step.overruling is none))
+      } else {
+        true
+      }
+  }
+}
+
+spec fn stops(event: Event) -> Bool { event.action is :move(move) and move.to.mode != :running }
+
+spec fn is_disputed(steps: [Step], event: Event) -> Bool {
+  stops(event) and any other in steps {
+    runs(other.event) and not event.saw(other.event) and not other.event.saw(event)
+  }
+}
+
+spec fn has_only_unopposed_stops(events: [Event], steps: [Step]) -> Bool {
+  every i, step in steps {
+    if step.state.mode != :running {
+      any stop in 0..i + 1 {
+        holds_clock(events, stop, i, step.state) and ruling_of(steps[stop]).objection is none
+      }
+    }
+  }
 }
 
 // A life goes on until now, unless it ends with a run of resolved steps. Then the first ends it.
@@ -183,4 +296,23 @@ proof fn life_ends_at(steps: [Step], size: Int, now: Int) {
   if size < steps.size {
     life_ends_at(steps[..steps.size - 1], size, steps[steps.size - 1].event.at)
   }
+}
+
+proof fn minutes_change_no_ruling(
+  workflow: Workflow,
+  events: [Event],
+  steps: [Step],
+  untimed: [Step],
+) {
+  require differ_only_in_minutes(steps, untimed)
+  require tells_history(workflow, events, untimed) and has_only_unopposed_stops(events, untimed)
+  claim tells_history(workflow, events, steps)
+  claim has_only_unopposed_stops(events, steps)
+}
+
+proof fn rulings_keep_the_rules(workflow: Workflow, history: History, steps: [Step]) {
+  require tells_history(workflow, history.events, steps)
+  require has_only_unopposed_stops(history.events, steps)
+  claim hides_no_reply(steps)
+  claim runs_through_disagreement(steps)
 }
