@@ -79,7 +79,17 @@ pub fn Replica.record(
   now: Minute,
 ) -> Event {
   claim if fails { identical(self, old self) }
-  claim if action is :reply { succeeds }
+
+  spec before = (old self).events_on(ticket)
+  spec was_opened = any event in before { event.action is :open(_) }
+  claim succeeds == match action {
+    :reply => true
+    :open(_) => not was_opened
+    :prioritize(_) => was_opened
+    :move(move) => was_opened
+      and move.from.has(states.last_state(workflow, states.rule_on(workflow, before)).name)
+  }
+
   claim if succeeds {
     result.ticket == ticket and result.action == action and result.desk == @desk
   }

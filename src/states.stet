@@ -107,3 +107,57 @@ pub proof fn resolver_saw_every_reply(workflow: Workflow, events: [Event]) {
     }
   }
 }
+
+// A move stands if the events before it allowed it, and nothing from it on is concurrent with it
+// or with them.
+pub proof fn uncontested_move_stands(workflow: Workflow, events: [Event], position: Size) {
+  require position < events.size
+  require every later in position..events.size {
+    every earlier in 0..min(later, position + 1) { events[later].saw(events[earlier]) }
+  }
+
+  claim if events[position].action is :move(move)
+      and move.from.has(last_state(workflow, rule_on(workflow, events[..position])).name) {
+    rule_on(workflow, events)[position].objection is none
+  }
+
+  settled_rulings_stay(
+    workflow,
+    events,
+    rule_on(workflow, events),
+    rule_on(workflow, events[..position]),
+    position,
+  )
+}
+
+// `early` has the rulings on the first few events, which all of the later ones saw.
+proof fn settled_rulings_stay(
+  workflow: Workflow,
+  events: [Event],
+  rulings: [Ruling],
+  early: [Ruling],
+  count: Int,
+) {
+  require 0 <= count <= early.size <= events.size and rulings.size == events.size
+  require every later in early.size..events.size {
+    every earlier in 0..early.size { events[later].saw(events[earlier]) }
+  }
+
+  require every i in 0..rulings.size {
+    follows_rules(workflow, events, i, state_before(workflow, rulings, i), rulings[i])
+  }
+
+  require every i in 0..early.size {
+    follows_rules(workflow, events[..early.size], i, state_before(workflow, early, i), early[i])
+  }
+
+  claim state_before(workflow, rulings, count) == state_before(workflow, early, count)
+
+  if count > 0 {
+    settled_rulings_stay(workflow, events, rulings, early, count - 1)
+    prove every other in 0..events.size {
+      opposition.opposes(events, other, count - 1)
+        == opposition.opposes(events[..early.size], other, count - 1)
+    }
+  }
+}

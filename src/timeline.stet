@@ -35,6 +35,9 @@ pub fn merge(workflow: Workflow, calendar: Calendar, history: History, now: Minu
   claim if result is some(merged) { hides_no_reply(merged.steps) }
   claim if result is some(merged) { runs_through_disagreement(merged.steps) }
 
+  // A choice of priority stands if its desk had seen all that came before it.
+  claim if result is some(merged) { keeps_informed_choices(merged.steps) }
+
   // The missed deadline is the first late minute of its life.
   claim if result is some(merged) {
     is_first_late(
@@ -237,6 +240,14 @@ spec fn is_disputed(steps: [Step], event: Event) -> Bool {
   }
 }
 
+spec fn keeps_informed_choices(steps: [Step]) -> Bool {
+  every i, step in steps {
+    if chooses(step.event) and every earlier in 0..i { step.event.saw(steps[earlier].event) } {
+      step.overruling is none
+    }
+  }
+}
+
 spec fn has_only_unopposed_stops(events: [Event], steps: [Step]) -> Bool {
   every i, step in steps {
     if step.state.mode != :running {
@@ -315,4 +326,5 @@ proof fn rulings_keep_the_rules(workflow: Workflow, history: History, steps: [St
   require has_only_unopposed_stops(history.events, steps)
   claim hides_no_reply(steps)
   claim runs_through_disagreement(steps)
+  claim keeps_informed_choices(steps)
 }
