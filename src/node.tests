@@ -3,7 +3,7 @@ import ./states
 
 type SampleDesk = Int where 0 <= it <= 2
 type Ticket = first | second
-type Pick = Int where 0 <= it <= 8
+type Pick = Int where 0 <= it <= 9
 
 // A number picks one of the messages in flight.
 type Happening =
@@ -15,6 +15,7 @@ type Happening =
   | crash(SampleDesk)
   | settle
   | wait
+  | turn_clock_back
 
 // An action that a desk recorded, and the ticket's events that it held at that moment.
 type Recorded { ticket: Text, action: Action, desk: Desk, held: List<Event> }
@@ -58,7 +59,7 @@ fn Desks.settle(edit self) {
 }
 
 fn play(happenings: [Happening]) -> Desks {
-  actions: List<Action> = [pause, resume, escalate, resolve, reopen, :reply]
+  actions: List<Action> = [pause, resume, escalate, resolve, reopen, :reply, :open(low)]
     + [low, high, urgent].map(priority => Action.prioritize(priority))
   var desks = Desks {}
   desks.act(0, "first", :open(high))
@@ -76,6 +77,7 @@ fn play(happenings: [Happening]) -> Desks {
       :crash(desk) => desks.nodes[desk] = Node.restore(desks.nodes[desk].replica)
       :settle => desks.settle()
       :wait => desks.now += 1
+      :turn_clock_back => desks.now -= 2
     }
   }
 
@@ -90,6 +92,14 @@ test "a desk catches up through a third one" {
   desks.in_flight = desks.nodes[1].polls().filter(poll => poll.to == 2)
   while desks.pick(0) is some(envelope) { desks.deliver(envelope) }
   expect desks.events(2, "T").size == 1
+}
+
+test "a late answer to a poll doesn't make a desk send its events again" {
+  var desks = Desks {}
+  desks.act(0, "T", :open(low))
+  desks.settle()
+  expect desks.nodes[0].receive(Envelope { from: 1, to: 0, message: :holds([0, 0, 0]) }) is none
+  expect desks.nodes[0].polls().is_empty()
 }
 
 test "every desk ends up with each action once, and with what its desk had really seen" (
@@ -119,6 +129,7 @@ test "an action follows all that it saw, and stands if nothing is concurrent wit
     for position, ruling in states.rule_on(support, events) {
       event = events[position]
       expect not events[position..].any(later => event.saw(later))
+      for seen in events.filter(other => event.saw(other)) { expect covers(event.seen, seen.seen) }
       is_uncontested = events[..position].all(earlier => event.saw(earlier))
         and events[position + 1..].all(later => later.saw(event))
       if is_uncontested { expect ruling.objection is none }

@@ -34,6 +34,25 @@ test "a disconnected desk catches up as soon as it's reconnected" {
     == "0 active, 2 active, 900 resolved"
 }
 
+test "a disconnection cuts both ways, and loses what's on its way" {
+  (desk, peer) = each((0, 1), (1, 0))
+  faults = Faults { delay: MinuteRange { shortest: 5, longest: 5 } }
+  outcome = play([(1, 2, :crash), (1, desk, :disconnect([peer])), (50, 1, act(pause))], faults)
+  expect outcome.refused.map(refused => refused.obstacle) == [:refusal(:unknown_ticket)]
+}
+
+test "a restarted desk catches up at once" {
+  script: List<(Minute, Desk, Command)> = [(1, 1, :crash), (2, 0, act(:reply))]
+  expect play(script + [(900, 1, :restart), (900, 1, act(resolve))]).story()
+    == "0 active, 2 active, 900 resolved"
+}
+
+test "an opening waits for a crashed desk, and still comes before a reply of the same minute" {
+  outcome = play([(1, 2, :crash), (2, 2, :act("U", :open(low))), (2, 0, :act("U", :reply))])
+  expect outcome.replicas[0].events_on("U").map(event => "{event.at} {event.action}")
+    == ["2 open low", "2 reply"]
+}
+
 test "a reply waits for a crashed desk and keeps its time, but the staff there can't act" {
   outcome = play([(1, 1, :crash), (2, 1, act(:reply)), (3, 1, act(pause)), (4, 0, act(resolve))])
   expect outcome.story() == "0 active, 2 active, 4 active"
