@@ -65,6 +65,44 @@ test "an open ticket shows the time that's left, and what was refused" with scen
   })
 }
 
+test "each overruling is explained, and a miss names the promise of its own minute" with scenarios {
+  script = """
+    priority urgent 10
+    priority vip 10
+    2027-01-11 09:00 a open T normal
+    2027-01-11 09:01 a disconnect
+    2027-01-11 09:20 b priority T vip
+    2027-01-11 09:25 a priority T urgent
+    2027-01-11 09:30 a pause T
+    2027-01-11 09:35 b pause T
+    2027-01-11 09:40 a reconnect
+    2027-01-11 09:50 a priority T normal
+    2027-01-11 10:00 end
+    """
+
+  expected = """
+    Ticket T: waiting, normal
+      Timeline
+        Mon 2027-01-11 09:00  a  open normal                  active   normal  running 20 min
+        Mon 2027-01-11 09:20  b  priority vip                 active   vip     running 5 min
+        Mon 2027-01-11 09:25  a  priority urgent (overruled)  active   vip     running 5 min
+        Mon 2027-01-11 09:30  a  pause                        waiting  vip     paused 5 min
+        Mon 2027-01-11 09:35  b  pause (overruled)            waiting  vip     paused 15 min
+        Mon 2027-01-11 09:50  a  priority normal              waiting  normal  paused 10 min
+      Overruled
+        Mon 2027-01-11 09:25  a  priority urgent  outranked by 'priority vip' at b, Mon 2027-01-11 09:20
+        Mon 2027-01-11 09:35  b  pause            not allowed once the ticket was waiting
+      Working minutes: 30 running, 30 paused
+      Deadline: MISSED at Mon 2027-01-11 09:20 (vip allows 10 min)
+
+    1 ticket, 1 missed deadline. Every desk agrees.
+    """
+
+  with_tool(() => {
+    expect run_command("", input: header + script).stdout.starts_with(expected)
+  })
+}
+
 test "a script may be empty, and may follow a byte-order mark" with scenarios {
   with_tool(() => {
     result = run_command("", input: "\u{feff}{header}2027-01-11 10:00 end")

@@ -29,6 +29,7 @@ ACTIONS = ["pause {}", "resume {}", "reply {}", "resolve {}", "resolve {}", "reo
 MONDAY = datetime.datetime(2027, 1, 4)
 FORMAT = "%Y-%m-%d %H:%M"
 TICKETS = 5000
+PROMISES = {"normal": 60, "urgent": 15}
 
 
 def worked_before(time):
@@ -44,6 +45,45 @@ def rows(report, title):
 
 def time_of(row):
     return datetime.datetime.strptime(row[0][4:], FORMAT)
+
+
+def working_minute(number):
+    """The working minute that has this many before it."""
+    days, minute = divmod(number, 480)
+    return MONDAY + datetime.timedelta(weeks=days // 5, days=days % 5, minutes=540 + minute)
+
+
+def audit_clock(report, timeline, life_end):
+    """Works out the minutes and the deadline from the printed times, states and priorities."""
+    charged, missed = 0, None
+    times = [min(time_of(row), life_end) for row in timeline] + [life_end]
+    for row, since, until in zip(timeline, times, times[1:]):
+        state, priority, promise = row[3], row[4], PROMISES[row[4]]
+        minutes = worked_before(until) - worked_before(since)
+        clock = "running" if state == "active" else "paused"
+        assert row[5:] == ([f"{clock} {minutes} min"] if minutes else []), report
+
+        left = promise - charged
+        charged += minutes if state == "active" else 0
+        if not missed and since < until and state != "resolved" and charged > promise:
+            late = since if left < 0 else working_minute(worked_before(since) + left)
+            missed = f"MISSED at {late:%a {FORMAT}} ({priority} allows {promise} min)"
+
+    deadline = missed or ("met" if state == "resolved" else f"{promise - charged} of {promise} min left")
+    assert f"Working minutes: {charged} running" in report, report
+    assert report.endswith(f"Deadline: {deadline}"), report
+
+
+def audit_overrulings(report, timeline):
+    overruled = [row[:2] + [row[2].removesuffix(" (overruled)")]
+                 for row in timeline if row[2].endswith(" (overruled)")]
+    assert [row[:3] for row in rows(report, "Overruled")] == overruled, report
+
+    # Whatever the events say that they saw, nothing crossed between d0 and the others. So no pause
+    # or resolution stands on one side if the other ran the clock.
+    stopped = {row[1] == "d0" for row in timeline if row[2] in ("pause", "resolve")}
+    ran = {row[1] == "d0" for row in timeline if row[2].split()[0] in ("reply", "resume", "reopen")}
+    assert all(side == other for side in stopped for other in ran), report
 
 
 # d0 is cut off for the whole run, and the run ends thousands of years later.
@@ -80,3 +120,9 @@ for number, report in enumerate(reports):
         life_end = time_of(row)
     running, paused = map(int, re.search(r"(\d+) running, (\d+) paused", report).groups())
     assert running + paused == worked_before(life_end) - worked_before(time_of(timeline[0])), report
+
+    assert report.startswith(f"Ticket {number}: {timeline[-1][3]}, {timeline[-1][4]}\n"), report
+    audit_clock(report, timeline, life_end)
+    audit_overrulings(report, timeline)
+
+assert f"{TICKETS:,} tickets, {output.count('MISSED'):,} missed deadlines." in output
