@@ -127,6 +127,4 @@ pub proof fn no_gap_after_closing(calendar: Calendar, time: Int) {
   }
 
   claim calendar.has_no_gap_from(time)
-
-  if calendar.shifts.last() is some(last) { prove calendar.is_working(last.end - 1) }
 }

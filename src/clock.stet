@@ -178,13 +178,10 @@ pub proof fn later_phases_are_ignored(
     == count_minutes(calendar, phases[..kept], end, false)
   claim is_first_late(calendar, phases, end, missed_at)
 
-  counts_ignore_later_phases(calendar, phases, kept, end, true)
-  counts_ignore_later_phases(calendar, phases, kept, end, false)
   prove every minute in phases[0].since..end {
     is_late(calendar, phases, minute) == is_late(calendar, phases[..kept], minute)
   } by {
     minute_ignores_later_phases(phases, kept, minute)
-    counts_ignore_later_phases(calendar, phases, kept, minute + 1, true)
   }
 }
 
@@ -195,24 +192,5 @@ proof fn minute_ignores_later_phases(phases: [Phase], kept: Int, minute: Int) {
 
   if kept < phases.size {
     minute_ignores_later_phases(phases[..phases.size - 1], kept, minute)
-  }
-}
-
-proof fn counts_ignore_later_phases(
-  calendar: Calendar,
-  phases: [Phase],
-  kept: Int,
-  end: Int,
-  is_running: Bool,
-) {
-  require 0 < kept <= phases.size
-  require every later in kept..phases.size { end <= phases[later].since }
-  decreases end - phases[0].since
-  claim count_minutes(calendar, phases, end, is_running)
-    == count_minutes(calendar, phases[..kept], end, is_running)
-
-  if phases[0].since < end {
-    minute_ignores_later_phases(phases, kept, end - 1)
-    counts_ignore_later_phases(calendar, phases, kept, end - 1, is_running)
   }
 }

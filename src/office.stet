@@ -46,6 +46,8 @@ pub fn Office.calendar(self, from: Minute, to: Minute) -> Calendar {
   var calendar = Calendar(), start = from
   while start < to {
     invariant from <= start <= max(from, to)
+
+    // The calendar is finished as far as `start`, and empty from there on.
     invariant every minute: Minute {
       calendar.is_working(minute)
         == (from <= minute < start and @is_open(minute + @offset_at(minute)))
@@ -134,12 +136,6 @@ fn add_day(
   for index, hours in week {
     invariant every later in week[index..] {
       calendar.has_no_gap_from(max(midnight + later.opens, start))
-    }
-
-    invariant every minute: Minute {
-      calendar.is_working(minute)
-        == ((old calendar).is_working(minute)
-          or (start <= minute < end and is_within(week[..index], day, minute - midnight)))
     }
 
     if hours.day != day { continue }

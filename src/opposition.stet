@@ -35,8 +35,6 @@ fn which_saw_earlier_runners(events: [Event]) -> List<Bool> {
   // Whoever saw a desk's latest runner saw its others too.
   var answers = List<Bool>(), latest = List<Size>()
   for position, event in events {
-    invariant answers.size == position
-    invariant every i in 0..position { answers[i] == saw_runners(events[i], events, i) }
     invariant every runner in latest { runner < position and runs(events[runner]) }
     invariant every i in 0..position {
       if runs(events[i]) {
@@ -65,11 +63,6 @@ fn which_later_runners_saw(events: [Event]) -> List<Bool> {
   var answers = List.filled(events.size, true)
   var seen_by_all: Version? = none  // none until there's a runner
   for position, event in reverse events {
-    invariant answers.size == events.size
-    invariant every i in position..events.size {
-      answers[i] == runners_saw(events, i + 1, events[i])
-    }
-
     invariant every other in events {
       runners_saw(events, position, other)
         == if seen_by_all is some(version) { other.is_in(version) } else { true }

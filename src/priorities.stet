@@ -13,7 +13,6 @@ pub fn choices_in_force(events: [Event]) -> List<Size?> {
 
   var in_force = List<Size?>(), contenders = List<Choice>()
   for position, event in events {
-    invariant in_force.size == position
     invariant every now in 0..position { is_in_force(events, now, in_force[now]) }
     invariant every choice in contenders {
       is_contender(events, position - 1, choice.position)

@@ -211,9 +211,6 @@ pub proof fn same_events_make_same_histories(a: Replica, b: Replica, ticket: Tex
   require a.holds_all_of(b) and b.holds_all_of(a)
   claim identical(a.events_on(ticket), b.events_on(ticket))
 
-  prove every event in a.events_on(ticket) { a.holds(event) and b.events_on(ticket).has(event) }
-  prove every event in b.events_on(ticket) { b.holds(event) and a.events_on(ticket).has(event) }
-
   if a.histories.get(ticket) is some(ours) and b.histories.get(ticket) is some(theirs) {
     same_events_make_same_history(ours, theirs)
   }

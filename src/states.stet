@@ -155,9 +155,5 @@ proof fn settled_rulings_stay(
 
   if count > 0 {
     settled_rulings_stay(workflow, events, rulings, early, count - 1)
-    prove every other in 0..events.size {
-      opposition.opposes(events, other, count - 1)
-        == opposition.opposes(events[..early.size], other, count - 1)
-    }
   }
 }

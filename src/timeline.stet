@@ -80,16 +80,6 @@ fn time_steps(calendar: Calendar, take steps: List<Step>, now: Minute) -> Timeli
   last = life[life.size - 1]
   end = if last.mode == :resolved { last.since } else { now }
   for index, phase in life {
-    invariant differ_only_in_minutes(steps, old steps)
-    invariant every i in 0..steps.size {
-      steps[i].minutes
-        == if i < index {
-          calendar.count_working(life[i].since, life.get(i + 1)?.since else end)
-        } else {
-          0
-        }
-    }
-
     steps[index].minutes =
       calendar.working_minutes(phase.since, life.get(index + 1)?.since else end)
   }
