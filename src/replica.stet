@@ -67,6 +67,10 @@ pub fn Replica.new(desk: Desk, desk_count: Size) -> Replica {
 pub fn Replica.version(self) -> Version { @logs.map(log => log.size) }
 
 pub fn Replica.events_on(self, ticket: Str) -> [Event] {
+  claim every event: Event {
+    result.has(event) == (@holds(event) and event.ticket == ticket)
+  }
+
   if @histories.get(ticket) is some(history) { history.events } else { [] }
 }
 

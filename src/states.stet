@@ -35,6 +35,8 @@ pub fn rule_on(workflow: Workflow, events: [Event]) -> List<Ruling> {
 }
 
 pub fn last_state(workflow: Workflow, rulings: [Ruling]) -> read State {
+  claim result == state_before(workflow, rulings, rulings.size)
+
   if rulings.last() is some(ruling) { ruling.state } else { workflow.start }
 }
 
