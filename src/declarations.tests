@@ -34,6 +34,12 @@ test "a workflow is read" {
     == Move { name: "pause", from: ["new", "active"], to: State { name: "waiting", mode: :paused } }
 }
 
+test "a reply leads to the first state by default" {
+  declared =
+    declare("desks a\nhours mon 09:00-17:00\npriority p 1\nstate s running\nstate t running")
+  expect declared.finish().after_reply.name == "s"
+}
+
 test "office hours are read" {
   office = declare("hours sun-mon 00:00-06:30 22:00-24:00\nholiday 2027-12-25 2027-12-26").office
   expect office.hours.map(hours => "{hours.day.name} {hours.opens}-{hours.closes}")

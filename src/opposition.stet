@@ -17,6 +17,7 @@ pub fn find_opponent(events: [Event], position: Size) -> Size? {
   require position < events.size
   claim if result is some(other) { other < events.size and opposes(events, other, position) }
   claim if result is none { is_unopposed(events, position) }
+  claim every earlier in 0..(result else 0) { not opposes(events, earlier, position) }
 
   event = events[position]
   for index, other in events {

@@ -67,3 +67,15 @@ test "an opening follows a reply that its own desk already held" {
   _ = desk.act(:open(low))
   expect desk.story() == "reply@0, open low@0"
 }
+
+test "within a minute, an action whose desk had seen fewer of the ticket's events comes first" {
+  var first = Replica(0, 3), second = Replica(1, 3), third = Replica(2, 3)
+  opening = first.act(:open(low))
+  second.accept(opening)
+  third.accept(opening)
+  first.accept(second.act(:reply, 1))
+  first.accept(third.act(:reply, 1))
+  _ = first.act(resolve, 2)
+  first.accept(second.act(pause, 2))
+  expect first.story() == "open low@0, reply@1, reply@1, pause@2, resolve@2"
+}

@@ -47,6 +47,11 @@ test "a restarted desk catches up at once" {
     == "0 active, 2 active, 900 resolved"
 }
 
+test "a crash makes a desk forget what its peers hold, so it polls both and each answers" {
+  quiet = play([(20, 1, :restart)])
+  expect play([(10, 1, :crash), (20, 1, :restart)]).traffic.sent == quiet.traffic.sent + 4
+}
+
 test "an opening waits for a crashed desk, and still comes before a reply of the same minute" {
   outcome = play([(1, 2, :crash), (2, 2, :act("U", :open(low))), (2, 0, :act("U", :reply))])
   expect outcome.replicas[0].events_on("U").map(event => "{event.at} {event.action}")
