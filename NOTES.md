@@ -31,6 +31,7 @@
 - Within a minute, a ticket's opening comes first, then actions whose desks had seen fewer of its
   events, and then those of desks that were declared earlier.
 - An action is overruled by a concurrent move to a running state even if that move is overruled too.
+- If several actions overrule a pause or a resolution, the report names the earliest.
 - A lower priority holds until a concurrent higher one is chosen, and isn't listed as overruled. One
   that was outranked comes into force if the higher one is taken back by a desk that never saw it.
 - Of concurrent priorities with equal promises, the earlier wins.

@@ -81,27 +81,51 @@ src/timeline.stet, and do no input or output.
 
 ## What's proved, and what's tested
 
-Proved, for every input:
-- Given a calendar and a ticket's phases, each working minute from the first phase to the end is
-  counted once: as running if the clock ran in it, and otherwise as paused. The missed deadline is
-  the first late minute, and there's none only if no minute was late.
-- If a history ends up resolved, it has a resolution that had seen every reply.
-- The clock is only ever stopped by an action that no concurrent one disagreed with. A move is
-  overruled exactly when the rules above say so.
-- The priority in force is the most urgent of those that haven't been replaced.
-- Histories with the same events are identical, whatever order those arrived in. No desk's log has a
-  gap or a repeat.
+The proofs cover every input, but only calls that return. That nothing panics or hangs is only tested.
+
+Proved of the timeline that the report is given (`timeline.merge`), for any history:
+- Each working minute of a ticket's life is counted once: as running if the clock ran in it, and
+  otherwise as paused. A life lasts from its first event to the resolution that lasts, or else to the
+  end. Each step has the working minutes of that life until the next step.
+- A ticket only ends up resolved by a resolution that stands, and had seen every reply in the history.
+- A pause or a resolution is overruled if a concurrent action runs the clock, and the action that's
+  blamed is such a one. Only a move that stands can stop the clock.
+- Each event has one step, whose state, priority and overruling are those that the rules above give.
+  Of concurrent priorities with equal promises, the earlier wins. A choice of priority that saw all
+  that came before it stands.
+- The missed deadline is the first late minute, and there's none only if no minute was late.
+
+Proved of the calendar (`Office.calendar`):
+- A minute is a working one exactly if its local time is within the office's hours, and not on a
+  holiday. The proof takes each minute's offset from UTC, and the library's dates, as given. Those are
+  only tested, around six awkward changes of the clocks.
+
+Proved of one desk (`Replica`, `Node` and `History`):
+- It takes an action exactly if its own view of the ticket allows it, so it never refuses a reply. It
+  saves the action as one new event, which counts as seen just the events that the desk held.
+- No call loses an event, nor does restoring a node, and a repeated event changes nothing. A desk
+  learns only events that it's sent, and passes on only ones that it holds.
+- Its logs have no gap or repeat, and it holds all that its events saw. A ticket's history has exactly
+  that ticket's events from the logs, and a desk's own event goes after all that it saw.
+- Two desks that hold the same events have the same histories, whatever order those arrived in.
+- A move stands if it saw all the events before it, those allowed it, and each later event saw both it
+  and them. That whoever saw an event also saw all that it did is only tested.
+
+Checked on every run, with a panic if it's false:
+- Another desk's event goes after all that it saw, and ties with none. This is checked as each one is
+  accepted, and the proofs about concurrent actions rely on it.
+- Each desk works out each timeline itself, and they're all the same.
 
 Only tested:
-- That office hours, holidays and clock changes give the right calendar, and that a merged history
-  gives the right phases and end. Both are compared with models that go minute by minute.
-- That an action's record of what it had seen is true, which the proofs above take as given.
-- That every desk ends up with each action once despite faults, and that an action with nothing
-  concurrent stands.
-- Reading scenarios, and the printed report.
+- That every desk ends up with each action once, despite faults. No proof covers the simulated network,
+  or the openings and replies that wait at a crashed desk.
+- The order of concurrent actions within a minute.
+- Reading scenarios, giving `merge` the right calendar, history and end, and printing its result.
+  test/large.py works out the minutes and deadlines of 5,000 printed tickets again.
 
-Checked on every run: each desk works out each timeline itself, and the command panics if they differ.
+## Speed
 
-A run of 220,000 actions on 20,000 tickets and five desks takes about 4 seconds and 900 MB. A desk
+A run of 220,000 actions on 20,000 tickets and five desks takes about 2 seconds and 750 MB. A desk
 replays a ticket before each move, so one ticket's time grows as the square of its length. With one of
 three desks pausing and resuming in turn, 5,000 moves take about 0.2 seconds, and 20,000 about 3.5.
+Under `loss 100%` the desks poll until the end, which takes about 4 seconds for each simulated century.
