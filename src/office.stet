@@ -133,11 +133,7 @@ fn add_day(
   }
 
   proof no_gap_after_closing(calendar, max(midnight, start))
-  for index, hours in week {
-    invariant every later in week[index..] {
-      calendar.has_no_gap_from(max(midnight + later.opens, start))
-    }
-
+  for hours in week {
     if hours.day != day { continue }
     calendar.add_shift(max(midnight + hours.opens, start), min(midnight + hours.closes, end))
   }

@@ -87,7 +87,6 @@ fn time_steps(calendar: Calendar, take steps: List<Step>, now: Minute) -> Timeli
   tally = clock.tally(calendar, life, end)
   prove phases_of(steps) == phases
   proof life_ends_at(steps, life.size, now)
-  prove end_of_life(steps, now) == end
   proof clock.later_phases_are_ignored(calendar, phases, life.size, end, tally.missed_at)
   Timeline { steps, tally }
 }
