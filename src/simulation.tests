@@ -91,6 +91,11 @@ test "each message is lost or repeated if the faults say so" {
   expect echoing.traffic.repeated == echoing.traffic.sent
 }
 
+test "a week in which every message is lost costs no more than a minute of it" {
+  faults = Faults { loss: 100 }
+  expect play([(7 * 24 * 60, 0, :restart)], faults).traffic == play([], faults).traffic
+}
+
 type SampleDesk = Int where 0 <= it <= 2
 type Short = Int where 0 <= it <= 12
 
