@@ -99,12 +99,8 @@ test "a week in which every message is lost costs no more than a minute of it" {
 type SampleDesk = Int where 0 <= it <= 2
 type Short = Int where 0 <= it <= 12
 
-test "whatever goes wrong, the desks agree, and every action is recorded once or refused" (
-  lines: List<(Short, SampleDesk, Short)>,
-  chances: (Percent, Percent, Percent),
-  delay: Short,
-  seed: Int,
-) {
+// Each line has a wait, a desk and a pick of command. No two are in the same minute.
+fn script_of(lines: [(Short, SampleDesk, Short)]) -> List<(Minute, Desk, Command)> {
   var script = List<(Minute, Desk, Command)>(), now = 0
   for (wait, desk, pick) in lines {
     commands: List<Command> = [
@@ -119,6 +115,16 @@ test "whatever goes wrong, the desks agree, and every action is recorded once or
     script.push((now, desk, commands[pick]))
   }
 
+  script
+}
+
+test "whatever goes wrong, the desks agree, and every action is recorded once or refused" (
+  lines: List<(Short, SampleDesk, Short)>,
+  chances: (Percent, Percent, Percent),
+  delay: Short,
+  seed: Int,
+) {
+  script = script_of(lines)
   range = MinuteRange { longest: delay }
   (loss, repeats, crashes) = chances
   outcome = play(script, Faults { delay: range, loss, repeats, crashes, downtime: range }, seed)
@@ -131,4 +137,33 @@ test "whatever goes wrong, the desks agree, and every action is recorded once or
   })
 
   expect events[1..].map(event => (event.at, event.desk, act(event.action))) == accepted
+}
+
+// A message gets through soon, or never. At 99% it could take centuries.
+table Loss | chance: Percent {
+  nothing  | 0
+  a_third  | 33
+  total    | 100
+}
+
+data Trouble { loss: Loss, repeats: Percent, crashes: Percent, delay: Short }
+
+fn Trouble.faults(self) -> Faults {
+  range = MinuteRange { longest: @delay }
+  Faults { delay: range, loss: @loss.chance, repeats: @repeats, crashes: @crashes, downtime: range }
+}
+
+// By then, the desks have had hundreds of tries at telling each other of the script's actions.
+fn long_after(script: [(Minute, Desk, Command)]) -> Minute { (script.last()?.0 else 0) + 5000 }
+
+test "the desks fall silent once they've done what they can, whatever is still broken" (
+  lines: List<(Short, SampleDesk, Short)>,
+  trouble: Trouble,
+  seed: Int,
+) {
+  script = script_of(lines)
+  idle = Command.disconnect([])
+  sooner = play(script + [(long_after(script), 0, idle)], trouble.faults(), seed)
+  later = play(script + [(long_after(script) + 1000, 0, idle)], trouble.faults(), seed)
+  expect later.traffic == sooner.traffic
 }
