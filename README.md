@@ -128,4 +128,3 @@ Only tested:
 A run of 220,000 actions on 20,000 tickets and five desks takes about 2 seconds and 750 MB. A desk
 replays a ticket before each move, so one ticket's time grows as the square of its length. With one of
 three desks pausing and resuming in turn, 5,000 moves take about 0.2 seconds, and 20,000 about 3.5.
-Under `loss 100%` the desks poll until the end, which takes about 4 seconds for each simulated century.

@@ -204,7 +204,7 @@ fn World.deliver(edit self, envelope: Envelope) {
 // Polls that can't arrive change nothing, so they aren't played, and a long outage takes no time to
 // simulate. That's why whatever ends an outage has to call `poll_all`.
 fn World.poll(edit self, desk: Desk) {
-  if @sites[desk].power is :down(_) { return }
+  if @sites[desk].power is :down(_) or @faults.loss == 100 { return }
   polls = @sites[desk].node.polls().filter(poll => @can_reach(poll))
   for poll in polls { @send(poll) }
   if not polls.is_empty() { @set_timer(desk) }
