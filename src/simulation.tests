@@ -96,6 +96,18 @@ test "a week in which every message is lost costs no more than a minute of it" {
   expect play([(7 * 24 * 60, 0, :restart)], faults).traffic == play([], faults).traffic
 }
 
+test "desks that reconnect in the same minute fetch what they missed just once" {
+  faults = Faults { delay: MinuteRange { shortest: 5, longest: 5 } }
+  script: List<(Minute, Desk, Command)> = [
+    (50, 0, :disconnect([1, 2])),
+    (60, 0, act(:reply)),
+    (99, 0, :reconnect([1, 2])),
+  ]
+
+  together = play(script + [(99, 1, :reconnect([0, 2])), (99, 2, :reconnect([0, 1]))], faults)
+  expect together.traffic == play(script, faults).traffic
+}
+
 type SampleDesk = Int where 0 <= it <= 2
 type Short = Int where 0 <= it <= 12
 
