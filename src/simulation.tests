@@ -179,3 +179,43 @@ test "the desks fall silent once they've done what they can, whatever is still b
   later = play(script + [(long_after(script) + 1000, 0, idle)], trouble.faults(), seed)
   expect later.traffic == sooner.traffic
 }
+
+test "a line that mends no link makes no desk send anything" (
+  lines: List<(Short, SampleDesk, Short)>,
+  trouble: Trouble,
+  seed: Int,
+) {
+  // Desk 2 is cut off throughout. The noisy script restarts it often, and mends everything twice.
+  var plain: List<(Minute, Desk, Command)> = [(0, 2, :disconnect([0, 1])), (0, 2, :crash)]
+  var noisy = copy plain
+  for (at, desk, drawn) in script_of(lines) {
+    if desk == 2 { continue }
+    command = if drawn is :reconnect(_) { Command.reconnect([1 - desk]) } else { drawn }
+    plain.push((at, desk, command))
+    noisy += [(at, desk, command), (at, 2, :restart), (at, 2, :crash)]
+    if command is :reconnect(_) | :restart { noisy.push((at, desk, command)) }
+  }
+
+  expected = play(plain, trouble.faults(), seed)
+  outcome = play(noisy, trouble.faults(), seed)
+  expect outcome.traffic.sent == expected.traffic.sent
+  expect outcome.replicas[0].histories == expected.replicas[0].histories
+}
+
+test "once a script has mended its outages, the desks catch up without waiting for the end" (
+  lines: List<(Short, SampleDesk, Short)>,
+  trouble: Trouble,
+  seed: Int,
+) {
+  if trouble.loss == :total { return }  // No line of a script mends that.
+  var script = script_of(lines)
+  mended_at = (script.last()?.0 else 0) + 1
+  for desk in 0..3 {
+    script += [(mended_at, desk, :restart), (mended_at, desk, :reconnect([(desk + 1) % 3]))]
+  }
+
+  script.push((long_after(script), each(0..3), act(:reply)))
+  events = play(script, trouble.faults(), seed).replicas[0].histories["T"].events
+  reply = events[events.size - 1]
+  expect events[..events.size - 1].all(event => reply.saw(event))
+}
