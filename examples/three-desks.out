@@ -21,4 +21,4 @@ Ticket T-2: active, urgent
   Deadline: MISSED at Mon 2027-01-11 09:45 (urgent allows 120 min)
 
 2 tickets, 1 missed deadline. Every desk agrees.
-Network: 97 messages sent, 14 lost, 15 repeated; 0 crashes.
+Network: 82 messages sent, 14 lost, 12 repeated; 0 crashes.

@@ -91,10 +91,7 @@ fn World.follow(edit self, cue: Cue) {
     :crash => @crash(cue.desk, restarts_at: none)
     :restart => @restart(cue.desk)
     :disconnect(peers) => for peer in peers { @set_link(cue.desk, peer, is_cut: true) }
-    :reconnect(peers) => {
-      for peer in peers { @set_link(cue.desk, peer, is_cut: false) }
-      @poll_all()
-    }
+    :reconnect(peers) => for peer in peers { @reconnect(cue.desk, peer) }
   }
 }
 
@@ -155,7 +152,13 @@ fn World.restart(edit self, desk: Desk) {
     for envelope in @record(attempt) else [] { @send(envelope) }
   }
 
-  @poll_all()
+  for peer in 0..@sites.size { @poll_each_other(desk, peer) }
+}
+
+fn World.reconnect(edit self, desk: Desk, peer: Desk) {
+  if not @sites[desk].cut_off_from[peer] { return }
+  @set_link(desk, peer, is_cut: false)
+  @poll_each_other(desk, peer)
 }
 
 fn World.mend_everything(edit self) {
@@ -164,8 +167,8 @@ fn World.mend_everything(edit self) {
     site.cut_off_from = List.filled(site.cut_off_from.size, false)
   }
 
+  for desk in 0..@sites.size { @poll(desk) }
   for desk in 0..@sites.size { @restart(desk) }
-  @poll_all()
 }
 
 fn World.set_link(edit self, a: Desk, b: Desk, is_cut: Bool) {
@@ -202,16 +205,19 @@ fn World.deliver(edit self, envelope: Envelope) {
 }
 
 // Polls that can't arrive change nothing, so they aren't played, and a long outage takes no time to
-// simulate. That's why whatever ends an outage has to call `poll_all`.
-fn World.poll(edit self, desk: Desk) {
+// simulate. That's why whatever ends an outage has to start them again.
+fn World.poll(edit self, desk: Desk, only: Desk? = none) {
   if @sites[desk].power is :down(_) or @faults.loss == 100 { return }
-  polls = @sites[desk].node.polls().filter(poll => @can_reach(poll))
+  var polls = @sites[desk].node.polls().filter(poll => @can_reach(poll))
+  if only is some(peer) { polls.retain(poll => poll.to == peer) }
   for poll in polls { @send(poll) }
   if not polls.is_empty() { @set_timer(desk) }
 }
 
-fn World.poll_all(edit self) {
-  for desk in 0..@sites.size { @poll(desk) }
+// A whole backlog may be sent for each poll, so the end of an outage polls only its own links.
+fn World.poll_each_other(edit self, a: Desk, b: Desk) {
+  @poll(a, only: b)
+  @poll(b, only: a)
 }
 
 // A desk waits a little longer than the slowest round trip before it polls.
