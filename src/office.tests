@@ -45,6 +45,12 @@ test "a skipped time has no minute, and a repeated one is shown with its zone" {
   expect office.show(office.at("2027-10-31", 1, 30) + 60) == "Sun 2027-10-31 01:30 GMT"
 }
 
+test "a repeated time is shown with its offset, if its zone kept its name" {
+  office = Office { zone: tzdata.load("Europe/Moscow") else panic("a known zone") }
+  expect office.show(office.at("2014-10-26", 1, 50)) == "Sun 2014-10-26 01:50 +04:00"
+  expect office.show(office.at("2014-10-26", 1, 50) + 30) == "Sun 2014-10-26 01:20 +03:00"
+}
+
 // Each of these starts shortly before an awkward change of the clocks.
 table Change  | place: Str            | date: Str {
   forward     | "Europe/London"       | "2027-03-27"
