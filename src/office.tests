@@ -51,6 +51,22 @@ test "a repeated time is shown with its offset, if its zone kept its name" {
   expect office.show(office.at("2014-10-26", 1, 50) + 30) == "Sun 2014-10-26 01:20 +03:00"
 }
 
+test "no two minutes are shown alike, wherever the clocks have gone back" {
+  for place in tzdata.names() {
+    office = Office { zone: tzdata.load(place) else panic("a known zone") }
+    var since = moment_of(office.at("1800-01-01", 0))
+    while office.zone.next_change(since) is some(change) and time.date(change).year < 2040 {
+      since = change
+      first = first_minute_from(change)
+      setback = office.offset_at(first - 1) - office.offset_at(first)
+      if setback <= 0 { continue }
+      for minute in [first, first + setback / 2, first + setback - 1] {
+        expect "{place} {office.show(minute)}" != "{place} {office.show(minute - setback)}"
+      }
+    }
+  }
+}
+
 // Each of these starts shortly before an awkward change of the clocks.
 table Change  | place: Str            | date: Str {
   forward     | "Europe/London"       | "2027-03-27"
