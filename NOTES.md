@@ -45,5 +45,6 @@
 - All desks share one set of office hours. A minute is a working one if the zone's clocks then show a
   time within them, and a holiday is a whole local date.
 - A script can't name a time that the clocks skip. One that they show twice means the first.
+- The report adds the zone's name to a repeated time, or its offset from UTC if both have the same name.
 - A script opens each ticket once, before any other line names it, and ends later than its last action.
 - A comment begins with a # that starts a line or stands alone, so `#41` can name a ticket.

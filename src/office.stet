@@ -25,14 +25,17 @@ pub fn Office.minute_at(self, local: zone.LocalTime) -> Minute? {
   }
 }
 
-// Shows a minute in local time. Where the clocks show that time twice, it adds the zone's name.
+// Shows a minute in local time. Where the clocks show that time twice, it adds the zone's name, or
+// its offset from UTC if the name is the same both times.
 pub fn Office.show(self, minute: Minute) -> Text {
   // `Zone.format` would be wrong for a local time whose UTC date is outside the years 0 to 9999.
   offset = @zone.offset_at(moment_of(minute))
-  wall = moment_of(minute + offset.seconds.floor_div(60))
+  wall = moment_of(minute) + Duration.from_seconds(offset.seconds)
   local = zone.LocalTime { date: time.date(wall), time: time.time_of_day(wall) }
   shown = zone.format("%a %F %H:%M", wall)
-  if @zone.to_moment(local) is :ambiguous(_, _) { "{shown} {offset.name}" } else { shown }
+  :ambiguous(first, second) = @zone.to_moment(local) else return shown
+  keeps_name = @zone.offset_at(first).name == @zone.offset_at(second).name
+  "{shown} {offset.format(if keeps_name { "%:z" } else { "%Z" }, moment_of(minute))}"
 }
 
 // Lists the working minutes in `from..to`. A minute is one if the office's clocks then show a time
