@@ -62,6 +62,8 @@ test "a mistake is explained" {
   expect mistake_in("desks") == "expected a desk's name"
   expect mistake_in("desks a a") == "'a' is declared twice"
   expect mistake_in("desks end") == "'end' is a reserved word"
+  expect mistake_in("desks a b #two desks")
+    == "a desk's name can't begin with #, and a comment needs a space after it"
   expect mistake_in("desks a\u{1b}") == "a word has a control character in it"
   expect mistake_in("desks a") == "'hours' has to be declared first"
   expect mistake_in("zone Mars") == "expected a zone such as Europe/London, but found 'Mars'"
