@@ -61,6 +61,18 @@ test "a mistake is reported with its line" {
   expect mistake_in("2027-01-11 09:30 b disconnect b").starts_with("9: expected another declared")
 }
 
+const bad_network: Str = embed "../examples/bad-network.txt"  // It has every kind of declaration.
+
+test "no kind of line takes a comment with no space after its # for more of its own words" {
+  lines = each(whole[..], bad_network).lines()
+  comment = each("#note", "#two words")
+  for index, line in lines {
+    if line.is_blank() or line.contains("# ") { continue }
+    text = lines[..index + 1].join("\n") + " {comment}\n" + lines[index + 1..].join("\n")
+    expect parse(text) fails ParseError { line: index + 1, .. }
+  }
+}
+
 test "damaged input is read or refused, and never panics" (position: u16, new_byte: u8?) {
   var input = copy whole.bytes
   index = Int(position) % input.size
