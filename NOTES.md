@@ -48,3 +48,4 @@
 - The report adds the zone's name to a repeated time, or its offset from UTC if both have the same name.
 - A script opens each ticket once, before any other line names it, and ends later than its last action.
 - A comment begins with a # that starts a line or stands alone, so `#41` can name a ticket.
+  A desk's name can't begin with #.

@@ -46,6 +46,11 @@ pub fn Declarations.read(edit self, edit words: Words) {
     :desks => for name in words.parse_many<Text>("a desk's name", word => word) {
       if @desks.has(name) { fail declared_twice(name) }
       if name == "end" { fail reserved(name) }
+      if name.starts_with("#") {
+        message = "a desk's name can't begin with #, and a comment needs a space after it"
+        fail Mistake { message }
+      }
+
       @desks.push(name)
     }
     :zone => @office.zone = words.parse("a zone such as Europe/London", word => tzdata.load(word))
