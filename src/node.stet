@@ -44,10 +44,10 @@ pub fn Node.act(
   now: Minute,
 ) -> List<Envelope> {
   claim if fails { identical(self, old self) }
+  claim succeeds == (old @replica).allows(workflow, ticket, action)
   claim if succeeds {
     any saved: Event {
-      saved.ticket == ticket
-        and saved.action == action
+      (old @replica).is_true_record(saved, ticket, action, now)
         and @replica.has_gained(old @replica, saved)
         and every envelope in result { envelope.message is :events([sent]) and sent == saved }
     }

@@ -57,6 +57,39 @@ pub spec fn Replica.has_gained(self, before: Replica, event: Event) -> Bool {
     and every other: Event { @holds(other) == (before.holds(other) or other == event) }
 }
 
+// This desk's own view of the ticket allows the action.
+pub spec fn Replica.allows(self, workflow: Workflow, ticket: Str, action: Action) -> Bool {
+  known = @events_on(ticket)
+  is_opened = any event in known { event.action is :open(_) }
+  match action {
+    :reply => true
+    :open(_) => not is_opened
+    :prioritize(_) => is_opened
+    :move(move) =>
+      is_opened and move.from.has(states.last_state(workflow, states.rule_on(workflow, known)).name)
+  }
+}
+
+// `event` says that this desk took the action. It's dated now, unless this desk knows of a later
+// event, and it counts as seen the events that this desk holds, and no others.
+pub spec fn Replica.is_true_record(
+  self,
+  event: Event,
+  ticket: Str,
+  action: Action,
+  now: Minute,
+) -> Bool {
+  event.ticket == ticket
+    and event.action == action
+    and event.desk == @desk
+    and (event.at == now or @events_on(ticket).any(known => known.at > now))
+    and every other: Event {
+      event.saw(other) == any held: Event {
+        @holds(held) and held.desk == other.desk and held.number == other.number
+      }
+    }
+}
+
 pub fn Replica.new(desk: Desk, desk_count: Size) -> Replica {
   require desk < desk_count
   claim every event: Event { not result.holds(event) }
@@ -83,36 +116,9 @@ pub fn Replica.record(
   now: Minute,
 ) -> Event {
   claim if fails { identical(self, old self) }
-
-  spec before = (old self).events_on(ticket)
-  spec was_opened = any event in before { event.action is :open(_) }
-  claim succeeds == match action {
-    :reply => true
-    :open(_) => not was_opened
-    :prioritize(_) => was_opened
-    :move(move) => was_opened
-      and move.from.has(states.last_state(workflow, states.rule_on(workflow, before)).name)
-  }
-
-  claim if succeeds {
-    result.ticket == ticket and result.action == action and result.desk == @desk
-  }
-
+  claim succeeds == (old self).allows(workflow, ticket, action)
   claim if succeeds { @has_gained(old self, result) }
-
-  // It's dated now, unless this desk knows of a later event.
-  claim if succeeds and (old self).events_on(ticket).all(event => event.at <= now) {
-    result.at == now
-  }
-
-  // Its record of what it saw is true: it counts the events that this desk held, and no others.
-  claim if succeeds {
-    every other: Event {
-      result.saw(other) == any held: Event {
-        (old self).holds(held) and held.desk == other.desk and held.number == other.number
-      }
-    }
-  }
+  claim if succeeds { (old self).is_true_record(result, ticket, action, now) }
 
   known = @events_on(ticket)
   if refusal(workflow, known, action) is some(reason) { fail reason }
