@@ -41,6 +41,11 @@ test "a disconnection cuts both ways, and loses what's on its way" {
   expect outcome.refused.map(refused => refused.obstacle) == [:refusal(:unknown_ticket)]
 }
 
+test "news goes around a cut link, through a third desk" {
+  script: List<(Minute, Desk, Command)> = [(10, 0, :disconnect([2])), (20, 0, act(:reply))]
+  expect play(script + [(30, 2, act(resolve))]).story() == "0 active, 20 active, 30 resolved"
+}
+
 test "a restarted desk catches up at once" {
   script: List<(Minute, Desk, Command)> = [(1, 1, :crash), (2, 0, act(:reply))]
   expect play(script + [(900, 1, :restart), (900, 1, act(resolve))]).story()
