@@ -25,8 +25,8 @@ The first prints, among other things:
       Deadline: MISSED at Mon 2027-01-11 09:45 (urgent allows 120 min)
 
 With no file it reads standard input. The same scenario and seed always give the same report. It
-exits with 0 even if a deadline was missed, with 2 for a mistake in the input, and with 3 if output
-was lost.
+exits with 0 even if a deadline was missed, with 2 for a mistake in the input, and with 3 if the
+report can't be written. A closed pipe, as with `| head`, ends it quietly with 141.
 
 ## Scenarios
 

@@ -1,7 +1,8 @@
 // ticket-clocks [FILE] [--seed N]
 //
 // Plays a scenario on simulated service desks, and prints what they agree on. It exits with 2 if
-// the scenario can't be read or has a mistake, and with 3 if output was lost.
+// the scenario can't be read or has a mistake, and with 3 if the report can't be written. A closed
+// pipe ends it quietly, with 141.
 import cli
 import io
 import system

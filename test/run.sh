@@ -31,5 +31,17 @@ expect_text err "isn't UTF-8"
 expect_exit 2 "$PROGRAM" missing
 expect_text err 'no such file or folder'
 
+expect_exit 3 sh -c '"$0" "$1" >&-' "$PROGRAM" "$examples/three-desks.txt"
+expect_text err 'the output is incomplete'
+
+# This report is too long for a pipe to hold, so its reader is sure to leave before the end.
+{
+  printf 'desks a\nhours mon 09:00-17:00\npriority p 1\nstate s running\n'
+  seq 10000 | sed 's/.*/2027-01-11 09:00 a open & p/'
+  echo '2027-01-11 10:00 end'
+} > long
+{ "$PROGRAM" long || echo "exit $?" > status; } | true
+expect_text status 'exit 141'
+
 expect_exit 0 "$PROGRAM" --help
 expect_text out usage
