@@ -66,7 +66,8 @@ At the end the clocks stop, every fault is mended, and the desks finish exchangi
 
 Two actions are *concurrent* if neither desk had heard of the other's. A desk *refuses* an action that
 its own view of the ticket doesn't allow. The rest are replayed in time order, and one that's
-*overruled* has no effect.
+*overruled* doesn't set the state or the priority that it asked for. It still counts against others: an
+overruled move can overrule a pause, and an outranked priority returns if its rival is taken back.
 
 - A pause or a resolution is overruled by a concurrent reply, or a concurrent move to a running state.
 - A move is also overruled if the workflow doesn't allow it from the merged state, unless it restarts
@@ -128,3 +129,9 @@ Only tested:
 A run of 220,000 actions on 20,000 tickets and five desks takes about 2 seconds and 750 MB. A desk
 replays a ticket before each move, so one ticket's time grows as the square of its length. With one of
 three desks pausing and resuming in turn, 5,000 moves take about 0.2 seconds, and 20,000 about 3.5.
+
+Three things can take much memory from a small scenario:
+- Desks, as the cube of their number. 100 take 23 MB, and 400 take 1 GB.
+- Many restarts within one round trip, since each sends the backlog again. 10,000 openings in one
+  minute take 2.7 GB under `delay 1-5` and `crashes 20% for 0`.
+- The calendar, which lists every shift until the end. 24 a day until the year 9999 take 1.3 GB.

@@ -8,7 +8,7 @@ import ./priorities { chooses, is_in_force }
 import ./states { Objection, Ruling, follows_rules, holds_clock }
 import ./workflow { Priority, State, Workflow }
 
-// Why an action had no effect. `by` is a position in the timeline.
+// Why an action didn't get what it asked for. `by` is a position in the timeline.
 pub type Overruling = kept_running(by: Size) | not_allowed | outranked(by: Size)
 
 // An event, and how the ticket stood after it.
