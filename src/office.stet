@@ -135,6 +135,7 @@ fn add_day(
         or (start <= minute < end and is_within(week, day, minute - midnight)))
   }
 
+  // The office has closed by the time this day begins, so its first shift is added in order.
   proof no_gap_after_closing(calendar, max(midnight, start))
   for hours in week {
     if hours.day != day { continue }
