@@ -1,8 +1,8 @@
 import ./history { Desk }
 import ./samples {
-  escalate, events_of, high, low, pause, reopen, resolve, resume, support, urgent, vip,
+  escalate, events_of, high, low, pause, reopen, resolve, resolved, resume, support, urgent, vip,
 }
-import ./workflow { Action }
+import ./workflow { Action, Move }
 
 // The office is open for the first 7 minutes of every 10.
 fn part_time(end: Minute) -> Calendar {
@@ -35,6 +35,49 @@ test "a ticket has no timeline until its opening is known" {
   events = events_of([(1, :reply, [0, 0, 0]), (0, :open(low), [0, 0, 0])])
   expect timeline_of(events[..1], 5) is none
   expect timeline_of(events, 5)?.tally == Tally { running: 5 }
+}
+
+// Desk 0 opens the ticket first, and the run ends after 7 working minutes.
+fn after_opening(lines: [(Desk, Action, [Size; 3])]) -> Timeline {
+  timeline_of(events_of([(0, Action.open(low), [0, 0, 0])] + lines), 7) else panic("it's open")
+}
+
+test "an overruled pause or resolution stops no minutes" {
+  timeline = after_opening([(0, each(pause, resolve), [1, 0, 0]), (1, :reply, [1, 0, 0])])
+  expect timeline.tally == Tally { running: 7 }
+}
+
+test "an earlier pause beats a resolution that the workflow doesn't allow after it" {
+  close = Action.move(Move { name: "close", from: ["active"], to: resolved })
+  timeline = after_opening([(0, pause, [1, 0, 0]), (1, close, [1, 0, 0])])
+  expect timeline.steps[2].overruling == :not_allowed
+  expect timeline.tally == Tally { running: 1, paused: 6 }
+}
+
+test "an overruled move still overrules a pause" {
+  timeline =
+    after_opening([(0, escalate, [1, 0, 0]), (1, escalate, [1, 0, 0]), (0, pause, [2, 0, 0])])
+  expect timeline.steps[2].overruling == :not_allowed
+  expect timeline.steps[3].overruling == :kept_running(2)
+}
+
+test "resolved time before a reopening is paused" {
+  timeline = after_opening([(0, resolve, [1, 0, 0]), (0, reopen, [2, 0, 0])])
+  expect timeline.tally == Tally { running: 6, paused: 1 }
+}
+
+test "a raise restarts nothing, but doesn't make a ticket late that's resolved in the same minute" {
+  var events = events_of([
+    (0, :open(low), [0, 0, 0]),
+    (0, :prioritize(urgent), [1, 0, 0]),
+    (0, resolve, [2, 0, 0]),
+  ])
+
+  events[1].at = 5
+  events[2].at = 6
+  expect timeline_of(events, 7)?.tally == Tally { running: 6, missed_at: 5 }
+  events[2].at = 5
+  expect timeline_of(events, 7)?.tally == Tally { running: 5 }
 }
 
 type SampleDesk = Int where 0 <= it <= 2
