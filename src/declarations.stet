@@ -7,7 +7,7 @@ import ./words { Mistake, Words, parse_size, parse_time, split_range }
 import ./workflow { Mode, Move, Priority, State, Workflow }
 
 // The words that a script can use after a desk's name, whatever the workflow.
-pub type BuiltIn = open | reply | priority | crash | restart | disconnect | reconnect
+pub type BuiltIn = open | reply | answer | priority | crash | restart | disconnect | reconnect
 
 table Keyword | may_repeat: Bool {
   desks       | false

@@ -80,6 +80,7 @@ test "a mistake is explained" {
   expect mistake_in("state to running") == "'to' is a reserved word"
   expect mistake_in("state s running\nmove m from s to s\nmove m") == "'m' is declared twice"
   expect mistake_in("state s running\nmove m to s") == "expected 'from', but found 'to'"
+  expect mistake_in("move answer") == "'answer' is a reserved word"
   expect mistake_in("move crash") == "'crash' is a reserved word"
   expect mistake_in("state s running\nstate t paused\nreply to t")
     .starts_with("a reply has to lead")

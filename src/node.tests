@@ -3,7 +3,7 @@ import ./states
 
 type SampleDesk = Int where 0 <= it <= 2
 type Ticket = first | second
-type Pick = Int where 0 <= it <= 9
+type Pick = Int where 0 <= it <= 10
 
 // A number picks one of the messages in flight.
 type Happening =
@@ -59,7 +59,7 @@ fn Desks.settle(edit self) {
 }
 
 fn play(happenings: [Happening]) -> Desks {
-  actions: List<Action> = [pause, resume, escalate, resolve, reopen, :reply, :open(low)]
+  actions: List<Action> = [pause, resume, escalate, resolve, reopen, :reply, :answer, :open(low)]
     + [low, high, urgent].map(priority => Action.prioritize(priority))
   var desks = Desks {}
   desks.act(0, "first", :open(high))

@@ -98,6 +98,7 @@ fn Parser.read_command(edit self, edit words: Words, desk: Desk) -> Command {
       :act(ticket, :open(@read_priority(edit words)))
     }
     :reply => :act(@read_ticket(edit words), Action.reply)
+    :answer => :act(@read_ticket(edit words), Action.answer)
     :priority => :act(@read_ticket(edit words), :prioritize(@read_priority(edit words)))
     :crash => :crash
     :restart => :restart

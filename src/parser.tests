@@ -58,6 +58,7 @@ test "a mistake is reported with its line" {
   expect mistake_in("2027-01-11 09:30 b open #1 normal") == "9: '#1' is opened twice"
   expect mistake_in("2027-01-11 09:30 b open #2 top").starts_with("9: expected a declared priority")
   expect mistake_in("2027-01-11 09:30 b reply #2").starts_with("9: expected a ticket that")
+  expect mistake_in("2027-01-11 09:30 b answer #2").starts_with("9: expected a ticket that")
   expect mistake_in("2027-01-11 09:30 b disconnect b").starts_with("9: expected another declared")
 }
 

@@ -64,7 +64,7 @@ pub spec fn Replica.allows(self, workflow: Workflow, ticket: Str, action: Action
   match action {
     :reply => true
     :open(_) => not is_opened
-    :prioritize(_) => is_opened
+    :answer | :prioritize(_) => is_opened
     :move(move) =>
       is_opened and move.from.has(states.last_state(workflow, states.rule_on(workflow, known)).name)
   }
@@ -145,8 +145,8 @@ fn refusal(workflow: Workflow, known: [Event], action: Action) -> Refusal? {
   match action {
     :reply => none
     :open(_) => if is_opened { :already_opened } else { none }
-    :prioritize(_) | :move(_) if not is_opened => :unknown_ticket
-    :prioritize(_) => none
+    :answer | :prioritize(_) | :move(_) if not is_opened => :unknown_ticket
+    :answer | :prioritize(_) => none
     :move(move) => {
       rulings = states.rule_on(workflow, known)
       state = states.last_state(workflow, rulings)

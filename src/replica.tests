@@ -23,6 +23,17 @@ test "a desk refuses what its own view of the ticket doesn't allow" {
   expect desk.story() == "open low@0"
 }
 
+test "a desk can answer in any state, once it has heard of the ticket's opening" {
+  var desk = Replica(0, 1)
+  expect desk.act(:answer) fails :unknown_ticket
+  _ = desk.act(:reply)
+  expect desk.act(:answer) fails :unknown_ticket
+  for action in [Action.open(low), pause, resolve] {
+    _ = desk.act(action)
+    expect desk.act(:answer).action == :answer
+  }
+}
+
 test "a repeated event is stored once, and an early one waits for what it saw" {
   var first = Replica(0, 3), second = Replica(1, 3), third = Replica(2, 3)
   opening = first.act(:open(low))

@@ -115,9 +115,10 @@ test "desks that reconnect in the same minute fetch what they missed just once" 
 
 type SampleDesk = Int where 0 <= it <= 2
 type Short = Int where 0 <= it <= 12
+type Pick = Int where 0 <= it <= 13
 
 // Each line has a wait, a desk and a pick of command. No two are in the same minute.
-fn script_of(lines: [(Short, SampleDesk, Short)]) -> List<(Minute, Desk, Command)> {
+fn script_of(lines: [(Short, SampleDesk, Pick)]) -> List<(Minute, Desk, Command)> {
   var script = List<(Minute, Desk, Command)>(), now = 0
   for (wait, desk, pick) in lines {
     commands: List<Command> = [
@@ -126,7 +127,7 @@ fn script_of(lines: [(Short, SampleDesk, Short)]) -> List<(Minute, Desk, Command
       :disconnect([(desk + 1) % 3]),
       :reconnect([0, 1, 2]),
     ]
-      + [pause, resume, escalate, resolve, reopen, :reply].map(action => act(action))
+      + [pause, resume, escalate, resolve, reopen, :reply, :answer].map(action => act(action))
       + [low, high, urgent].map(priority => act(:prioritize(priority)))
     now += wait + 1
     script.push((now, desk, commands[pick]))
@@ -136,7 +137,7 @@ fn script_of(lines: [(Short, SampleDesk, Short)]) -> List<(Minute, Desk, Command
 }
 
 test "whatever goes wrong, the desks agree, and every action is recorded once or refused" (
-  lines: List<(Short, SampleDesk, Short)>,
+  lines: List<(Short, SampleDesk, Pick)>,
   chances: (Percent, Percent, Percent),
   delay: Short,
   seed: Int,
@@ -174,7 +175,7 @@ fn Trouble.faults(self) -> Faults {
 fn long_after(script: [(Minute, Desk, Command)]) -> Minute { (script.last()?.0 else 0) + 5000 }
 
 test "the desks fall silent once they've done what they can, whatever is still broken" (
-  lines: List<(Short, SampleDesk, Short)>,
+  lines: List<(Short, SampleDesk, Pick)>,
   trouble: Trouble,
   seed: Int,
 ) {
@@ -186,7 +187,7 @@ test "the desks fall silent once they've done what they can, whatever is still b
 }
 
 test "a line that mends no link makes no desk send anything" (
-  lines: List<(Short, SampleDesk, Short)>,
+  lines: List<(Short, SampleDesk, Pick)>,
   trouble: Trouble,
   seed: Int,
 ) {
@@ -208,7 +209,7 @@ test "a line that mends no link makes no desk send anything" (
 }
 
 test "once a script has mended its outages, the desks catch up without waiting for the end" (
-  lines: List<(Short, SampleDesk, Short)>,
+  lines: List<(Short, SampleDesk, Pick)>,
   trouble: Trouble,
   seed: Int,
 ) {

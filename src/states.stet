@@ -42,7 +42,7 @@ pub fn last_state(workflow: Workflow, rulings: [Ruling]) -> read State {
 
 fn rule_on_one(workflow: Workflow, action: Action, state: State, is_opposed: Bool) -> Ruling {
   match action {
-    :open(_) | :prioritize(_) => Ruling { state }
+    :open(_) | :answer | :prioritize(_) => Ruling { state }
     :reply => Ruling { state: if state.mode == :running { state } else { workflow.after_reply } }
     :move(move) => {
       if move.to.mode != :running and is_opposed {

@@ -59,3 +59,10 @@ test "reopening restarts the clock even if the resolution turns out to be overru
     (2, :reply, [2, 0, 0]),
   ]) == "active(by 4) waiting active active"
 }
+
+test "an answer changes no state, overrules nothing and isn't overruled" {
+  expect outcome([(0, pause, [1, 0, 0]), (1, :answer, [1, 0, 0])]) == "waiting waiting"
+  expect outcome([(1, :answer, [1, 0, 0]), (0, resolve, [1, 0, 0]), (0, :answer, [2, 0, 0])])
+    == "active resolved resolved"
+  expect outcome([(0, :reply, [1, 0, 0]), (1, :answer, [1, 0, 0])]) == "active active"
+}

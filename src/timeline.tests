@@ -82,12 +82,12 @@ test "a raise restarts nothing, but doesn't make a ticket late that's resolved i
 
 type SampleDesk = Int where 0 <= it <= 2
 type Wait = Int where 0 <= it <= 6
-type Pick = Int where 0 <= it <= 9
+type Pick = Int where 0 <= it <= 10
 type Happening = act(SampleDesk, Pick, Wait) | tell(from: SampleDesk, to: SampleDesk)
 
 // Desks take any action here, even one that their own view of the ticket wouldn't allow.
 fn play(happenings: [Happening]) -> List<Event> {
-  actions: List<Action> = [pause, resume, escalate, resolve, reopen, :reply]
+  actions: List<Action> = [pause, resume, escalate, resolve, reopen, :reply, :answer]
     + [low, high, vip, urgent].map(priority => Action.prioritize(priority))
   var events = events_of([(0, :open(high), [0, 0, 0])]), now = 0
   var versions: List<List<Size>> = List.filled(3, [1, 0, 0])

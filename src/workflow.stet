@@ -16,8 +16,8 @@ pub data Workflow {
   after_reply: State,  // where a customer's reply takes a ticket whose clock has stopped
 } where start.mode == :running and after_reply.mode == :running
 
-// Every workflow has the first three.
-pub type Action = open(Priority) | reply | prioritize(Priority) | move(Move)
+// Every workflow has the first four. A reply is from the customer, and an answer is to them.
+pub type Action = open(Priority) | reply | answer | prioritize(Priority) | move(Move)
 
 pub fn Move.is_allowed_from(self, state: State) -> Bool { @from.has(state.name) }
 
@@ -25,14 +25,14 @@ pub fn Action.runs_clock(self) -> Bool {
   match self {
     :reply => true
     :move(move) => move.to.mode == :running
-    :open(_) | :prioritize(_) => false
+    :open(_) | :answer | :prioritize(_) => false
   }
 }
 
 pub fn Action.priority(self) -> read Priority? {
   match self {
     :open(priority) | :prioritize(priority) => priority
-    :reply | :move(_) => none
+    :reply | :answer | :move(_) => none
   }
 }
 
@@ -41,6 +41,7 @@ pub Action is Shown {
     match self {
       :open(priority) => "open {priority.name}"
       :reply => "reply"
+      :answer => "answer"
       :prioritize(priority) => "priority {priority.name}"
       :move(move) => move.name
     }
