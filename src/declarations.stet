@@ -17,6 +17,7 @@ table Keyword | may_repeat: Bool {
   priority    | true
   state       | true
   move        | true
+  answers     | true
   reply       | false
   delay       | false
   loss        | false
@@ -62,6 +63,7 @@ pub fn Declarations.read(edit self, edit words: Words) {
     :priority => @read_priority(edit words)
     :state => @read_state(edit words)
     :move => @read_move(edit words)
+    :answers => @read_answers(edit words)
     :reply => @read_reply(edit words)
     :delay => @faults.delay = read_minutes(edit words)
     :loss => @faults.loss = read_percent(edit words)
@@ -122,6 +124,11 @@ fn Declarations.read_move(edit self, edit words: Words) {
   words.skip("from")
   from = words.parse_many("a declared state", word => @find_state(word), until: "to")
   @moves[name] = Move { name, from: from.map(state => state.name), to: @read_target(edit words) }
+}
+
+fn Declarations.read_answers(edit self, edit words: Words) {
+  listed = words.parse_many<Move>("a declared move", word => try @moves.get(word))
+  for move in listed { @moves[move.name].is_listed_answer = true }
 }
 
 fn Declarations.read_reply(edit self, edit words: Words) {

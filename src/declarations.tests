@@ -40,6 +40,12 @@ test "a reply leads to the first state by default" {
   expect declared.finish().after_reply.name == "s"
 }
 
+test "moves are listed as answers, on any number of lines" {
+  moves = ["a", "b", "c", "d"].map(name => "move {name} from s to s\n").join("")
+  declared = declare("state s running\n{moves}answers a b\nanswers d a")
+  expect declared.moves.values().map(move => move.is_listed_answer) == [true, true, false, true]
+}
+
 test "office hours are read" {
   office = declare("hours sun-mon 00:00-06:30 22:00-24:00\nholiday 2027-12-25 2027-12-26").office
   expect office.hours.map(hours => "{hours.day.name} {hours.opens}-{hours.closes}")
@@ -84,6 +90,9 @@ test "a mistake is explained" {
   expect mistake_in("move crash") == "'crash' is a reserved word"
   expect mistake_in("state s running\nstate t paused\nreply to t")
     .starts_with("a reply has to lead")
+  expect mistake_in("answers") == "expected a declared move"
+  expect mistake_in("state s running\nanswers m\nmove m from s to s")
+    == "expected a declared move, but found 'm'"
   expect mistake_in("delay 5-1").starts_with("expected minutes")
   expect mistake_in("loss 101%").starts_with("expected a chance")
   expect mistake_in("loss 1%\nloss 2%") == "'loss' is declared twice"

@@ -18,6 +18,9 @@ pub const resume = Action.move(Move { name: "resume", from: ["waiting"], to: act
 pub const escalate = Action.move(Move { name: "escalate", from: ["active"], to: escalated })
 pub const reopen = Action.move(Move { name: "reopen", from: ["resolved"], to: active })
 
+pub const ask =
+  Action.move(Move { name: "ask", from: ["active"], to: waiting, is_listed_answer: true })
+
 pub const resolve =
   Action.move(Move { name: "resolve", from: ["active", "escalated", "waiting"], to: resolved })
 

@@ -108,8 +108,7 @@ fn World.perform(edit self, entry: Entry) {
 
 fn World.attempt(edit self, attempt: Attempt) {
   if @sites[attempt.desk].power is :down(_) {
-    is_from_customer = attempt.action is :open(_) | :reply
-    if is_from_customer {
+    if attempt.action.is_from_customer() {
       @sites[attempt.desk].inbox.push(attempt)
     } else {
       @refused.push(Refused { attempt, obstacle: :desk_down })

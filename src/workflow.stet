@@ -9,7 +9,12 @@ pub data State { name: Text, mode: Mode }
 pub data Priority { name: Text, promise: Size }
 
 // One of the workflow's own actions, such as "pause" or "escalate".
-pub data Move { name: Text, from: List<Text>, to: State }
+pub data Move {
+  name: Text,
+  from: List<Text>,
+  to: State,
+  is_listed_answer: Bool = false,  // an `answers` declaration names it
+}
 
 pub data Workflow {
   start: State,
@@ -26,6 +31,16 @@ pub fn Action.runs_clock(self) -> Bool {
     :reply => true
     :move(move) => move.to.mode == :running
     :open(_) | :answer | :prioritize(_) => false
+  }
+}
+
+pub fn Action.is_from_customer(self) -> Bool { self is :open(_) | :reply }
+
+pub fn Action.is_answer(self) -> Bool {
+  match self {
+    :answer => true
+    :move(move) => move.is_listed_answer or move.to.mode == :resolved
+    :open(_) | :reply | :prioritize(_) => false
   }
 }
 
