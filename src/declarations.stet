@@ -29,6 +29,7 @@ pub type Declarations {
   pub readonly desks: List<Text> = [],
   pub readonly office: Office = Office {},
   pub readonly priorities: Map<Text, Priority> = Map(),
+  pub readonly promises_answers: Bool = false,
   pub readonly moves: Map<Text, Move> = Map(),
   pub readonly faults: Faults = Faults {},
   states: List<State> = [],
@@ -102,7 +103,19 @@ fn Declarations.read_priority(edit self, edit words: Words) {
   name = words.next("a priority's name")
   if @priorities.has(name) { fail declared_twice(name) }
   promise = words.parse("a number of working minutes", parse_size)
-  @priorities[name] = Priority { name, promise }
+  var answer_promise: Size? = none
+  if words.peek() == "answer" {
+    words.skip("answer")
+    answer_promise = words.parse("a number of working minutes", parse_size)
+  }
+
+  words.finish()  // A misspelled `answer` is a mistake of its own, and not a missing promise.
+  if not @priorities.is_empty() and (answer_promise is not none) != @promises_answers {
+    fail Mistake { message: "either every priority promises an answer, or none does" }
+  }
+
+  @promises_answers = answer_promise is not none
+  @priorities[name] = Priority { name, promise, answer_promise }
 }
 
 fn Declarations.read_state(edit self, edit words: Words) {

@@ -40,6 +40,15 @@ test "a reply leads to the first state by default" {
   expect declared.finish().after_reply.name == "s"
 }
 
+test "every priority promises an answer, or none does" {
+  declared = declare("priority p 120 answer 15\npriority answer 60 answer 0")
+  expect declared.priorities.values().map(priority => priority.answer_promise) == [15, 0]
+  expect declared.promises_answers and not declare("priority p 120").promises_answers
+  expect mistake_in(
+    each("priority p 1 answer 0\npriority q 1", "priority p 1\npriority q 1 answer 0")
+  ) == "either every priority promises an answer, or none does"
+}
+
 test "moves are listed as answers, on any number of lines" {
   moves = ["a", "b", "c", "d"].map(name => "move {name} from s to s\n").join("")
   declared = declare("state s running\n{moves}answers a b\nanswers d a")
@@ -79,6 +88,9 @@ test "a mistake is explained" {
   expect mistake_in("priority p -1").starts_with("expected a number")
   expect mistake_in("priority p 99999999999999999999").starts_with("expected a number")
   expect mistake_in("priority p 1\npriority p 2") == "'p' is declared twice"
+  expect mistake_in("priority p 1 answer") == "expected a number of working minutes"
+  expect mistake_in("priority p 1 answer -1").starts_with("expected a number")
+  expect mistake_in("priority p 1 answer 1\npriority q 1 answers 1") == "didn't expect 'answers'"
   expect mistake_in("state s paused").starts_with("tickets start in the first state")
   expect mistake_in("state s running\nmove m from s to t").starts_with("expected a declared state")
   expect mistake_in("state s running\nmove m from s") == "expected 'to'"

@@ -5,8 +5,9 @@ pub type Mode = running | paused | resolved
 
 pub data State { name: Text, mode: Mode }
 
-// A ticket with this priority is promised a resolution within so many working minutes.
-pub data Priority { name: Text, promise: Size }
+// A ticket with this priority is promised a resolution within so many working minutes, and perhaps
+// an answer to each message too.
+pub data Priority { name: Text, promise: Size, answer_promise: Size? = none }
 
 // One of the workflow's own actions, such as "pause" or "escalate".
 pub data Move {
