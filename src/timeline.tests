@@ -1,21 +1,9 @@
 import ./history { Desk }
+import ./sample_timelines { Happening, play, timeline_of }
 import ./samples {
   escalate, events_of, high, low, pause, reopen, resolve, resolved, resume, support, urgent, vip,
 }
 import ./workflow { Action, Move }
-
-// The office is open for the first 7 minutes of every 10.
-fn part_time(end: Minute) -> Calendar {
-  var calendar = Calendar()
-  for start in 0..end by 10 { calendar.add_shift(start, start + 7) }
-  calendar
-}
-
-fn timeline_of(events: [Event], now: Minute) -> Timeline? {
-  var history = History()
-  for event in reverse events { history.add(event) }
-  merge(support, part_time(now), history, now)
-}
 
 test "a concurrent pause, raise and resolution all take effect" {
   events = events_of([
@@ -78,43 +66,6 @@ test "a raise restarts nothing, but doesn't make a ticket late that's resolved i
   expect timeline_of(events, 7)?.tally == Tally { running: 6, missed_at: 5 }
   events[2].at = 5
   expect timeline_of(events, 7)?.tally == Tally { running: 5 }
-}
-
-type SampleDesk = Int where 0 <= it <= 2
-type Wait = Int where 0 <= it <= 6
-type Pick = Int where 0 <= it <= 10
-type Happening = act(SampleDesk, Pick, Wait) | tell(from: SampleDesk, to: SampleDesk)
-
-// Desks take any action here, even one that their own view of the ticket wouldn't allow.
-fn play(happenings: [Happening]) -> List<Event> {
-  actions: List<Action> = [pause, resume, escalate, resolve, reopen, :reply, :answer]
-    + [low, high, vip, urgent].map(priority => Action.prioritize(priority))
-  var events = events_of([(0, :open(high), [0, 0, 0])]), now = 0
-  var versions: List<List<Size>> = List.filled(3, [1, 0, 0])
-  for happening in happenings {
-    match happening {
-      :tell(from, to) => for desk in 0..3 {
-        versions[to][desk] = max(versions[to][desk], versions[from][desk])
-      }
-      :act(desk, pick, wait) => {
-        now += wait
-        seen = versions[desk]
-        events.push(Event {
-          ticket: "T",
-          action: actions[pick],
-          at: now,
-          rank: events.size,
-          desk,
-          number: seen[desk],
-          seen,
-        })
-
-        versions[desk][desk] += 1
-      }
-    }
-  }
-
-  events
 }
 
 // The model, which follows the rules as README.md words them.

@@ -1,0 +1,58 @@
+// Generated histories and their timelines, for the tests of several modules.
+import ./calendar { Calendar, Minute }
+import ./history { Event, History }
+import ./samples {
+  escalate, events_of, high, low, pause, reopen, resolve, resume, support, urgent, vip,
+}
+import ./timeline { Timeline, merge }
+import ./workflow { Action }
+
+// The office is open for the first 7 minutes of every 10.
+pub fn part_time(end: Minute) -> Calendar {
+  var calendar = Calendar()
+  for start in 0..end by 10 { calendar.add_shift(start, start + 7) }
+  calendar
+}
+
+pub fn timeline_of(events: [Event], now: Minute) -> Timeline? {
+  var history = History()
+  for event in reverse events { history.add(event) }
+  merge(support, part_time(now), history, now)
+}
+
+pub type SampleDesk = Int where 0 <= it <= 2
+pub type Gap = Int where 0 <= it <= 6
+pub type Pick = Int where 0 <= it <= 10
+pub type Happening = act(SampleDesk, Pick, Gap) | tell(from: SampleDesk, to: SampleDesk)
+
+// Desks take any action here, even one that their own view of the ticket wouldn't allow.
+pub fn play(happenings: [Happening]) -> List<Event> {
+  actions: List<Action> = [pause, resume, escalate, resolve, reopen, :reply, :answer]
+    + [low, high, vip, urgent].map(priority => Action.prioritize(priority))
+  var events = events_of([(0, :open(high), [0, 0, 0])]), now = 0
+  var versions: List<List<Size>> = List.filled(3, [1, 0, 0])
+  for happening in happenings {
+    match happening {
+      :tell(from, to) => for desk in 0..3 {
+        versions[to][desk] = max(versions[to][desk], versions[from][desk])
+      }
+      :act(desk, pick, gap) => {
+        now += gap
+        seen = versions[desk]
+        events.push(Event {
+          ticket: "T",
+          action: actions[pick],
+          at: now,
+          rank: events.size,
+          desk,
+          number: seen[desk],
+          seen,
+        })
+
+        versions[desk][desk] += 1
+      }
+    }
+  }
+
+  events
+}
