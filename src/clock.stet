@@ -43,7 +43,7 @@ pub fn tally(calendar: Calendar, phases: [Phase], end: Minute) -> Tally {
 }
 
 // Finds the phase's first late minute, given the minutes that were charged before the phase.
-fn find_late_minute(calendar: Calendar, phase: Phase, until: Minute, charged: Int) -> Minute? {
+pub fn find_late_minute(calendar: Calendar, phase: Phase, until: Minute, charged: Int) -> Minute? {
   require phase.since <= until
   claim if result is some(late) {
     phase.since <= late < until and is_over(calendar, phase, charged, late)

@@ -2,7 +2,7 @@
 import ./calendar { Calendar, Minute }
 import ./history { Event, History }
 import ./samples {
-  escalate, events_of, high, low, pause, reopen, resolve, resume, support, urgent, vip,
+  ask, escalate, events_of, high, low, pause, reopen, resolve, resume, support, urgent, vip,
 }
 import ./timeline { Timeline, merge }
 import ./workflow { Action }
@@ -22,12 +22,12 @@ pub fn timeline_of(events: [Event], now: Minute) -> Timeline? {
 
 pub type SampleDesk = Int where 0 <= it <= 2
 pub type Gap = Int where 0 <= it <= 6
-pub type Pick = Int where 0 <= it <= 10
+pub type Pick = Int where 0 <= it <= 11
 pub type Happening = act(SampleDesk, Pick, Gap) | tell(from: SampleDesk, to: SampleDesk)
 
 // Desks take any action here, even one that their own view of the ticket wouldn't allow.
 pub fn play(happenings: [Happening]) -> List<Event> {
-  actions: List<Action> = [pause, resume, escalate, resolve, reopen, :reply, :answer]
+  actions: List<Action> = [pause, ask, resume, escalate, resolve, reopen, :reply, :answer]
     + [low, high, vip, urgent].map(priority => Action.prioritize(priority))
   var events = events_of([(0, :open(high), [0, 0, 0])]), now = 0
   var versions: List<List<Size>> = List.filled(3, [1, 0, 0])

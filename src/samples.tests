@@ -8,10 +8,10 @@ pub const waiting = State { name: "waiting", mode: :paused }
 pub const resolved = State { name: "resolved", mode: :resolved }
 pub const support = Workflow { start: active, after_reply: active }
 
-pub const low = Priority { name: "low", promise: 30 }
-pub const high = Priority { name: "high", promise: 10 }
-pub const vip = Priority { name: "vip", promise: 10 }  // ties with high
-pub const urgent = Priority { name: "urgent", promise: 4 }
+pub const low = Priority { name: "low", promise: 30, answer_promise: 9 }
+pub const high = Priority { name: "high", promise: 10, answer_promise: 5 }
+pub const vip = Priority { name: "vip", promise: 10, answer_promise: 0 }  // ties with high
+pub const urgent = Priority { name: "urgent", promise: 4, answer_promise: 2 }
 
 pub const pause = Action.move(Move { name: "pause", from: ["active", "escalated"], to: waiting })
 pub const resume = Action.move(Move { name: "resume", from: ["waiting"], to: active })

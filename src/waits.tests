@@ -1,0 +1,75 @@
+import ./history { Desk, Event }
+import ./sample_timelines { Gap, Happening, part_time, play, timeline_of }
+import ./samples { events_of, high, low, pause, urgent, vip }
+import ./workflow { Action }
+
+fn steps_of(events: [Event], now: Minute) -> List<Step> {
+  timeline_of(events, now)?.steps else panic("it's open")
+}
+
+// One desk takes the actions. Returns each wait's length, and the minute in which it was missed.
+fn outcome(lines: [(Minute, Action)], now: Minute) -> List<(Int, Minute?)> {
+  var events = events_of(
+    List<(Desk, Action, [Size; 3])>.filled_by(lines.size, i => (0, lines[i].1, [i, 0, 0]))
+  )
+  for i, (at, _) in lines { events[i].at = at }
+  measure(part_time(now), steps_of(events, now), now).map(wait => (wait.minutes, wait.miss?.at))
+}
+
+test "exactly the promised minutes is met, and a pause doesn't stop a wait" {
+  expect outcome([(0, :open(high)), (1, pause), (5, :answer)], 20) == [(5, none)]
+  expect outcome([(0, :open(high)), (1, pause), (6, :answer)], 20) == [(6, 5)]
+}
+
+test "a promise of zero is only met before a working minute has passed" {
+  expect outcome([(0, :open(vip)), (0, :answer), (7, :reply), (10, :answer), (17, :reply)], 21)
+    == [(0, none), (0, none), (1, 20)]
+}
+
+test "a raise makes a wait late even while the office is closed, but not in the answer's minute" {
+  lines: List<(Minute, Action)> = [(0, :open(low)), (8, :prioritize(urgent))]
+  expect outcome(lines + [(9, :answer)], 20) == [(7, 8)]
+  expect outcome(lines + [(8, :answer)], 20) == [(7, none)]
+}
+
+test "a longer promise doesn't undo a miss, but lateness is judged after a minute's last action" {
+  lines: List<(Minute, Action)> = [(0, :open(low)), (4, :prioritize(urgent))]
+  expect outcome(lines + [(5, :prioritize(low))], 6) == [(6, 4)]
+  expect outcome(lines + [(4, :prioritize(low))], 6) == [(6, none)]
+}
+
+// The model, which follows the rules as README.md words them.
+
+fn model_answer(events: [Event], message: Event) -> Size? {
+  events.find_where(event => {
+    "{event.action}" is "answer" | "ask" | "resolve" and event.seen[message.desk] > message.number
+  })
+}
+
+fn model_wait(steps: [Step], exchange: Exchange, now: Minute) -> Wait {
+  var wait = Wait { exchange, minutes: 0, miss: none }
+  until = exchange.answer.map(answer => steps[answer].event.at) else now
+  for minute in steps[exchange.message].event.at..until {
+    if minute % 10 < 7 { wait.minutes += 1 }
+    step = steps.count(each => each.event.at <= minute) - 1
+    promise = steps[step].priority.answer_promise else panic("every sample has one")
+    if wait.minutes > promise and wait.miss is none { wait.miss = Miss { at: minute, step } }
+  }
+
+  wait
+}
+
+test "the waits match a model that goes minute by minute" (happenings: List<Happening>, gap: Gap) {
+  events = play(happenings)
+  now = events[events.size - 1].at + gap
+  steps = steps_of(events, now)
+  var expected = List<Wait>()
+  for message, event in events {
+    if event.action is not (:open(_) | :reply) { continue }
+    answer = model_answer(events, event)
+    if expected.any(wait => wait.exchange.answer == answer) { continue }
+    expected.push(model_wait(steps, Exchange { message, answer }, now))
+  }
+
+  expect measure(part_time(now), steps, now) == expected
+}
