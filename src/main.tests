@@ -5,6 +5,8 @@ const three_desks: Str = embed "../examples/three-desks.txt"
 const three_desks_report: Str = embed "../examples/three-desks.out"
 const bad_network: Str = embed "../examples/bad-network.txt"
 const bad_network_report: Str = embed "../examples/bad-network.out"
+const waits: Str = embed "../examples/waits.txt"
+const waits_report: Str = embed "../examples/waits.out"
 
 fn with_tool(scene: fn()) {
   scenarios.run(main, autostart: false, files: [("three-desks.txt", three_desks)], scene)
@@ -25,6 +27,7 @@ test "the examples print their reports" with scenarios {
     expect run_command("three-desks.txt") == CommandResult { stdout: three_desks_report }
     expect run_command("", input: bad_network) == CommandResult { stdout: bad_network_report }
     expect run_command("--seed 2", input: bad_network).stdout != bad_network_report
+    expect run_command("", input: waits) == CommandResult { stdout: waits_report }
   })
 }
 
@@ -111,6 +114,13 @@ test "a script may be empty, and may follow a byte-order mark" with scenarios {
   with_tool(() => {
     result = run_command("", input: "\u{feff}{header}2027-01-11 10:00 end")
     expect result.stdout.starts_with("0 tickets, 0 missed deadlines.")
+  })
+}
+
+test "promises of an answer bring a count of waits, even with no tickets" with scenarios {
+  input = header.replace("normal 60", "normal 60 answer 0") + "2027-01-11 10:00 end"
+  with_tool(() => {
+    expect run_command("", input: input).stdout.lines()[1] == "0 waits, 0 missed, 0 unanswered."
   })
 }
 

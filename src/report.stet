@@ -1,21 +1,29 @@
 // Puts what the desks have agreed on into words.
 import unicode
-import ./calendar { Calendar }
+import ./calendar { Calendar, Minute }
 import ./history { Event }
 import ./scenario { Scenario }
 import ./simulation { Outcome, Refused }
 import ./timeline { Overruling, Step, Timeline }
+import ./waits { Wait, measure }
 
 // Describes each ticket, in the order that they were opened, and then the run as a whole.
 pub fn describe(scenario: Scenario, outcome: Outcome) -> Text {
   start = scenario.script.first()?.at else scenario.end
   calendar = scenario.office.calendar(start, scenario.end)
   refused = outcome.refused.group_by(each => each.attempt.ticket)
-  var text = "", tickets = 0, missed = 0
+  var text = "", tickets = 0, missed = 0, all_waits = List<Wait>()
   for cue in scenario.script {
     :act(ticket, :open(_)) = cue.command else continue
     agreed = agreed_timeline(scenario, calendar, outcome, ticket)
-    text.add(describe_ticket(scenario, ticket, agreed, refused.get(ticket) else []))
+    ticket_waits: List<Wait> = if scenario.promises_answers {
+      measure(calendar, agreed.steps, scenario.end)
+    } else {
+      []
+    }
+
+    text.add(describe_ticket(scenario, ticket, agreed, refused.get(ticket) else [], ticket_waits))
+    all_waits += ticket_waits
     tickets += 1
     if agreed.tally.missed_at is not none { missed += 1 }
   }
@@ -23,6 +31,7 @@ pub fn describe(scenario: Scenario, outcome: Outcome) -> Text {
   traffic = outcome.traffic
   text.add("{tickets.with_noun("ticket")}, {missed.with_noun("missed deadline")}. ")
   text.add("Every desk agrees.\n")
+  if scenario.promises_answers { text.add(count_waits(all_waits)) }
   text.add("Network: {traffic.sent.with_noun("message")} sent, {traffic.lost.with_commas()} lost, ")
   text.add("{traffic.repeated.with_commas()} repeated; ")
   text.add("{traffic.crashes.with_noun("crash", "crashes")}.\n")
@@ -46,7 +55,13 @@ fn agreed_timeline(
   timelines[0]
 }
 
-fn describe_ticket(scenario: Scenario, ticket: Str, agreed: Timeline, refused: [Refused]) -> Text {
+fn describe_ticket(
+  scenario: Scenario,
+  ticket: Str,
+  agreed: Timeline,
+  refused: [Refused],
+  ticket_waits: [Wait],
+) -> Text {
   last = agreed.steps[agreed.steps.size - 1]
   var overruled = List<List<Text>>()
   for position, step in agreed.steps {
@@ -61,6 +76,7 @@ fn describe_ticket(scenario: Scenario, ticket: Str, agreed: Timeline, refused: [
     + section("Timeline", agreed.steps.map(step => step_cells(scenario, step)))
     + section("Overruled", overruled)
     + section("Refused", refused.map(each => refused_cells(scenario, each)))
+    + section("Waits", ticket_waits.map(wait => wait_cells(scenario, agreed.steps, wait)))
     + "  Working minutes: {tally.running} running, {tally.paused} paused\n"
     + "  Deadline: {describe_deadline(scenario, agreed)}\n\n"
 }
@@ -69,13 +85,43 @@ fn describe_deadline(scenario: Scenario, agreed: Timeline) -> Text {
   if agreed.tally.missed_at is some(minute) {
     step =
       agreed.steps.last_where(each => each.event.at <= minute) else panic("it was open by then")
-    promise = "{step.priority.name} allows {step.priority.promise} min"
-    return "MISSED at {scenario.office.show(minute)} ({promise})"
+    return describe_miss(scenario, minute, step.priority.name, step.priority.promise)
   }
 
   last = agreed.steps[agreed.steps.size - 1]
   if last.state.mode == :resolved { return "met" }
   "{last.priority.promise - agreed.tally.running} of {last.priority.promise} min left"
+}
+
+fn describe_miss(scenario: Scenario, minute: Minute, priority: Str, promise: Size) -> Text {
+  "MISSED at {scenario.office.show(minute)} ({priority} allows {promise} min)"
+}
+
+fn wait_cells(scenario: Scenario, steps: [Step], wait: Wait) -> List<Text> {
+  ending: Text = match wait.exchange.answer {
+    some(answer) => "until {mention(scenario, steps[answer].event)}"
+    none => "unanswered"
+  }
+
+  event_cells(scenario, steps[wait.exchange.message].event)
+    + ["{wait.minutes} min", ending, judge_wait(scenario, steps, wait)]
+}
+
+fn judge_wait(scenario: Scenario, steps: [Step], wait: Wait) -> Text {
+  priority = steps[wait.miss?.step else (steps.size - 1)].priority
+  promise = priority.answer_promise else panic("every priority promises an answer")
+  if wait.miss is some(miss) {
+    return describe_miss(scenario, miss.at, priority.name, promise)
+  }
+
+  if wait.exchange.answer is not none { return "met" }
+  "{promise - wait.minutes} of {promise} min left"
+}
+
+fn count_waits(all_waits: [Wait]) -> Text {
+  missed = all_waits.count(wait => wait.miss is not none).with_commas()
+  unanswered = all_waits.count(wait => wait.exchange.answer is none).with_commas()
+  "{all_waits.size.with_noun("wait")}, {missed} missed, {unanswered} unanswered.\n"
 }
 
 fn step_cells(scenario: Scenario, step: Step) -> List<Text> {

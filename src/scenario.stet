@@ -29,6 +29,7 @@ pub data Scenario {
   desks: List<Text>,
   office: Office,
   workflow: Workflow,
+  promises_answers: Bool = false,  // every priority does, or none
   faults: Faults,
   script: List<Cue>,  // in time order, and all before the end
   end: Minute,
