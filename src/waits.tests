@@ -1,7 +1,7 @@
 import ./history { Desk, Event }
 import ./sample_timelines { Gap, Happening, part_time, play, timeline_of }
-import ./samples { events_of, high, low, pause, urgent, vip }
-import ./workflow { Action }
+import ./samples { active, events_of, high, low, pause, urgent, vip }
+import ./workflow { Action, Priority }
 
 fn steps_of(events: [Event], now: Minute) -> List<Step> {
   timeline_of(events, now)?.steps else panic("it's open")
@@ -36,6 +36,17 @@ test "a longer promise doesn't undo a miss, but lateness is judged after a minut
   lines: List<(Minute, Action)> = [(0, :open(low)), (4, :prioritize(urgent))]
   expect outcome(lines + [(5, :prioritize(low))], 6) == [(6, 4)]
   expect outcome(lines + [(4, :prioritize(low))], 6) == [(6, none)]
+}
+
+test "100,000 overlapping waits are measured within a test's time limit" {
+  count = 100_000
+  var lines = List<(Desk, Action, [Size; 3])>()
+  for i in 0..count { lines.push((1, :reply, [0, i, 0])) }
+  for i in 0..count { lines.push((0, :answer, [i, i + 1, 0])) }
+  priority = Priority { ..low, answer_promise: 2 * count }
+  steps = events_of(lines).map(event => Step { event, overruling: none, state: active, priority })
+  waits = measure(part_time(2 * count), steps, 2 * count)
+  expect waits.count(wait => wait.minutes == 70_000 and wait.miss is none) == count
 }
 
 // The model, which follows the rules as README.md words them.

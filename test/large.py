@@ -10,8 +10,8 @@ import subprocess
 DECLARATIONS = """
 desks d0 d1 d2 d3 d4
 hours mon-fri 09:00-17:00
-priority normal 60
-priority urgent 15
+priority normal 60 answer 40
+priority urgent 15 answer 10
 state active running
 state waiting paused
 state resolved resolved
@@ -19,17 +19,19 @@ move pause from active to waiting
 move resume from waiting to active
 move resolve from active waiting to resolved
 move reopen from resolved to active
+answers pause
 delay 1-10
 loss 20%
 repeats 20%
 crashes 1% for 5-60
 """
 ACTIONS = ["pause {}", "resume {}", "reply {}", "resolve {}", "resolve {}", "reopen {}",
-           "priority {} urgent", "priority {} normal"]
+           "priority {} urgent", "priority {} normal", "answer {}"]
 MONDAY = datetime.datetime(2027, 1, 4)
 FORMAT = "%Y-%m-%d %H:%M"
 TICKETS = 5000
 PROMISES = {"normal": 60, "urgent": 15}
+ANSWER_PROMISES = {"normal": 40, "urgent": 10}
 
 
 def worked_before(time):
@@ -86,13 +88,46 @@ def audit_overrulings(report, timeline):
     assert all(side == other for side in stopped for other in ran), report
 
 
+def audit_waits(report, timeline, end):
+    """Checks who answered each printed wait, and works out its length and its verdict."""
+    waits = rows(report, "Waits")
+    assert waits[0][:3] == timeline[0][:3], report
+    messages = (row[:3] for row in timeline if row[2] in ("open normal", "reply"))
+    answers = {f"until '{row[2].split()[0]}' at {row[1]}, {row[0]}": row
+               for row in timeline if row[2].split()[0] in ("answer", "pause", "resolve")}
+    for wait in waits:
+        assert wait[:3] in messages, report  # This uses them up, so it checks the order too.
+        if wait[4] == "unanswered":
+            assert timeline[-1][3] != "resolved", report
+            stop = end
+        else:
+            answer = answers[wait[4]]
+            assert (answer[1] == "d0") == (wait[1] == "d0"), report
+            stop = time_of(answer)
+
+        minutes = worked_before(stop) - worked_before(time_of(wait))
+        promise = ANSWER_PROMISES[timeline[-1][4]]
+        in_time = f"{promise - minutes} of {promise} min left" if stop == end else "met"
+        assert wait[3] == f"{minutes} min", report
+        assert wait[5] == (find_missed_wait(timeline, time_of(wait), stop) or in_time), report
+
+
+def find_missed_wait(timeline, start, stop):
+    times = [min(max(time_of(row), start), stop) for row in timeline] + [stop]
+    for row, since, until in zip(timeline, times, times[1:]):
+        promise = ANSWER_PROMISES[row[4]]
+        late = max(since, working_minute(worked_before(start) + promise))
+        if late < until:
+            return f"MISSED at {late:%a {FORMAT}} ({row[4]} allows {promise} min)"
+
+
 # d0 is cut off for the whole run, and the run ends thousands of years later.
 rng = random.Random(1)
 now, end = MONDAY, datetime.datetime(9999, 12, 31, 12)
 script = [f"{now:{FORMAT}} d0 disconnect"]
 expected = collections.defaultdict(list)
 for newest in range(TICKETS):
-    for action in ["open {} normal"] + rng.choices(ACTIONS, k=10):
+    for action in ["open {} normal"] + rng.choices(ACTIONS, k=12):
         number = newest if action.startswith("open") else rng.randint(max(newest - 20, 0), newest)
         now += datetime.timedelta(minutes=rng.randrange(3))
         desk = f"d{rng.randrange(5)}"
@@ -124,5 +159,10 @@ for number, report in enumerate(reports):
     assert report.startswith(f"Ticket {number}: {timeline[-1][3]}, {timeline[-1][4]}\n"), report
     audit_clock(report, timeline, life_end)
     audit_overrulings(report, timeline)
+    audit_waits(report, timeline, end)
 
-assert f"{TICKETS:,} tickets, {output.count('MISSED'):,} missed deadlines." in output
+assert f"{TICKETS:,} tickets, {output.count('Deadline: MISSED'):,} missed deadlines." in output
+waits = [wait for report in reports for wait in rows(report, "Waits")]
+missed = sum(wait[5].startswith("MISSED") for wait in waits)
+unanswered = sum(wait[4] == "unanswered" for wait in waits)
+assert f"\n{len(waits):,} waits, {missed:,} missed, {unanswered:,} unanswered.\nNetwork" in output
