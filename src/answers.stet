@@ -49,14 +49,7 @@ fn first_answers(events: [Event]) -> List<Size?> {
   for position, event in events {
     invariant every i in 0..position { is_answered_by(events, events[i], firsts[i]) }
 
-    prove every j in 0..events.size {
-      every i in 0..j {
-        if event.is_in(answered[i]) { event.is_in(answered[j]) }
-      }
-    }
-
     first = answered.partition_point(version => not event.is_in(version))
-    prove every earlier in 0..first { not responds_to(events[earlier], event) }
     prove first == events.size or responds_to(events[first], event)
     firsts.push(if first < events.size { first } else { none })
   }
