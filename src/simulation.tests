@@ -1,7 +1,10 @@
 import ./office { Office }
+import ./sample_timelines { part_time }
 import ./samples { escalate, high, low, pause, reopen, resolve, resume, support, urgent }
 import ./scenario { Command }
 import ./states
+import ./timeline
+import ./waits
 
 fn act(action: Action) -> Command { :act("T", action) }
 
@@ -169,6 +172,29 @@ data Trouble { loss: Loss, repeats: Percent, crashes: Percent, delay: Short }
 fn Trouble.faults(self) -> Faults {
   range = MinuteRange { longest: @delay }
   Faults { delay: range, loss: @loss.chance, repeats: @repeats, crashes: @crashes, downtime: range }
+}
+
+test "whatever goes wrong, the desks show the same waits, and none is unanswered once resolved" (
+  lines: List<(Short, SampleDesk, Pick)>,
+  trouble: Trouble,
+  seed: Int,
+) {
+  var script = script_of(lines)
+  end = (script.last()?.0 else 0) + 100
+  script.push((end - 1, each(0..3), act(resolve)))
+  calendar = part_time(end)
+  shown = play(script, trouble.faults(), seed).replicas.map(replica => {
+    steps =
+      timeline.merge(support, calendar, replica.histories["T"], end)?.steps else panic("it's open")
+    expect steps.all(step => step.event.action is not :move(_) or step.event.saw(steps[0].event))
+    (steps[steps.size - 1].state.mode, waits.measure(calendar, steps, end))
+  })
+
+  expect shown.all(other => other == shown[0])
+  (mode, measured) = shown[0]
+  if mode == :resolved {
+    expect measured.all(wait => wait.exchange.answer is not none)
+  }
 }
 
 // By then, the desks have had hundreds of tries at telling each other of the script's actions.
