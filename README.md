@@ -2,8 +2,9 @@
 
 Service desks act on the same tickets while they can't hear each other. Each desk merges everyone's
 pauses, priority changes and resolutions into one history, and works out how many working minutes
-count against the promised deadline. This command plays a scenario on such desks, over a simulated
-network that delays, loses and repeats messages and crashes desks, and prints what they agree on.
+count against the promised deadline, and how long the customer waited for each answer. This command
+plays a scenario on such desks, over a simulated network that delays, loses and repeats messages and
+crashes desks, and prints what they agree on.
 
     stet build
     tmp/main examples/three-desks.txt
@@ -37,13 +38,14 @@ last line are required.
     zone Europe/London                     # UTC by default
     hours mon-fri 09:00-12:30 13:30-17:00  # a day may close at 24:00
     holiday 2027-01-12
-    priority normal 480                    # working minutes promised for a resolution
-    priority urgent 60
+    priority normal 480 answer 60          # working minutes promised for a resolution, and an answer
+    priority urgent 60 answer 15           # every priority promises an answer, or none does
     state active running                   # tickets start in the first state
     state waiting paused
     state done resolved
     move pause from active to waiting      # the workflow's own actions
     move resolve from active waiting to done
+    answers pause                          # earlier moves that also answer the customer
     reply to active                        # the first state by default
     delay 1-5                              # minutes; by default the network is perfect
     loss 10%
@@ -58,6 +60,7 @@ last line are required.
     2027-01-11 10:40 south reply T-1       # the customer writes to this desk
     2027-01-11 11:00 south restart
     2027-01-11 11:00 south reconnect north
+    2027-01-11 11:20 north answer T-1      # this desk writes to the customer
     2027-01-13 17:00 end
 
 At the end the clocks stop, every fault is mended, and the desks finish exchanging what they know.
@@ -73,12 +76,36 @@ overruled move can overrule a pause, and an outranked priority returns if its ri
 - A move is also overruled if the workflow doesn't allow it from the merged state, unless it restarts
   a stopped clock.
 - A reply is never refused or overruled. It restarts a stopped clock, and so reopens a resolved ticket.
-- A priority replaces those that its desk had seen. Of concurrent ones, the shortest promise wins.
+- An answer is allowed in any state. It changes no state, overrules nothing and is never overruled.
+- A priority replaces those that its desk had seen. Of concurrent ones, the shortest promise of a
+  resolution wins.
 - A deadline is missed in the first minute that leaves an unresolved ticket charged more than its
   priority then promises.
 
 NOTES.md has the finer points. A desk's rules are in src/node.stet, src/replica.stet and
 src/timeline.stet, and do no input or output.
+
+## Waits for an answer
+
+If the priorities promise an answer, each ticket lists its waits. `tmp/main examples/waits.txt` prints:
+
+      Waits
+        Mon 2027-01-11 09:00  north  open normal  10 min  until 'ask' at north, Mon 2027-01-11 09:10     met
+        Mon 2027-01-11 10:00  south  reply        80 min  until 'answer' at north, Mon 2027-01-11 11:20  MISSED at Mon 2027-01-11 11:00 (normal allows 60 min)
+        Mon 2027-01-11 10:10  north  reply        15 min  until 'answer' at north, Mon 2027-01-11 10:25  met
+        Mon 2027-01-11 11:40  south  reply        20 min  unanswered                                     40 of 60 min left
+
+North hadn't heard of south's reply when it answered at 10:25, so that reply went on waiting. The
+report's last lines count the waits, apart from the deadlines: `4 waits, 1 missed, 1 unanswered.`
+
+- The customer's *messages* are a ticket's opening and its replies.
+- The *answers* are `answer`, any move to a resolved state, and the moves that `answers` lines list.
+  An overruled move still answers, since the customer got it. A refused action doesn't.
+- A message is answered by the first answer in the timeline whose desk had seen it. Messages with the
+  same answer share one wait, from the first of them. Unanswered ones share one, until the end.
+- A wait counts every working minute, even while the ticket is paused, but not the answer's own minute.
+- It's missed in the first of its minutes, working or not, that leaves it longer than the priority then
+  in force promises. Exactly the promised minutes is met, and a longer promise doesn't undo a miss.
 
 ## What's proved, and what's tested
 
@@ -95,6 +122,14 @@ Proved of the timeline that the report is given (`timeline.merge`), for any hist
   Of concurrent priorities with equal promises, the earlier wins. A choice of priority that saw all
   that came before it stands.
 - The missed deadline is the first late minute, and there's none only if no minute was late.
+
+Proved of the waits that the report is given (`waits.measure`), for any timeline:
+- Each message belongs to exactly one wait. That ends at the first answer whose desk had seen the
+  message, and is unanswered only if there's none. Waits begin at their first messages, in that order.
+- A wait's length is its working minutes. Its miss is its first late minute, with the priority then in
+  force, and there's none only if no minute was late.
+- A ticket that ends up resolved has no unanswered wait, so long as every move had seen its opening.
+  That every move has is only tested.
 
 Proved of the calendar (`Office.calendar`):
 - A minute is a working one exactly if its local time is within the office's hours, and not on a
@@ -115,20 +150,23 @@ Proved of one desk (`Replica`, `Node` and `History`):
 Checked on every run, with a panic if it's false:
 - Another desk's event goes after all that it saw, and ties with none. This is checked as each one is
   accepted, and the proofs about concurrent actions rely on it.
-- Each desk works out each timeline itself, and they're all the same.
+- Each desk works out each timeline itself, and they're all the same. The waits are worked out once,
+  from that timeline, so they're the same for every desk too.
 
 Only tested:
 - That every desk ends up with each action once, despite faults. No proof covers the simulated network,
   or the openings and replies that wait at a crashed desk.
 - The order of concurrent actions within a minute.
-- Reading scenarios, giving `merge` the right calendar, history and end, and printing its result.
-  test/large.py works out the minutes and deadlines of 5,000 printed tickets again.
+- Reading scenarios, giving `merge` and `measure` the right arguments, and printing their results.
+  test/large.py works out the minutes, deadlines and missed waits of 5,000 printed tickets again.
 
 ## Speed
 
-A run of 220,000 actions on 20,000 tickets and five desks takes about 2 seconds and 750 MB. A desk
+A run of 220,000 actions on 20,000 tickets and five desks takes about 2 seconds and 900 MB. A desk
 replays a ticket before each move, so one ticket's time grows as the square of its length. With one of
 three desks pausing and resuming in turn, 5,000 moves take about 0.2 seconds, and 20,000 about 3.5.
+Late news has such a cost too: 200,000 actions on one ticket, each 100,000 minutes late, take about 20
+seconds. Timing the waits adds little, however many of them overlap.
 
 Three things can take much memory from a small scenario:
 - Desks, as the cube of their number. 100 take 23 MB, and 400 take 1 GB.
