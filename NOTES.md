@@ -1,16 +1,17 @@
 # Notes
 
 ## Open questions about the spec
-- **Should a promise of an answer help to choose between concurrent priorities?** Here it doesn't. The
-  shortest promise of a resolution wins, even if its rival promises a quicker answer.
-- **Should an answer count toward the order within a minute?** Here it does, like any action. So it can
-  change which of two concurrent actions in one minute comes first, and so which of them is overruled.
+- **Should the lead desk's pause or resolution beat a concurrent reply, or a concurrent move to a running
+  state?** Here it doesn't. The lead's moves are meant to prevail, but that would break rules 2 and 3, so
+  such a move is still overruled, and listed. A branch that escalates a ticket while it's cut off thus
+  still undoes the lead's resolution, and the lead has to resolve it again once it has heard.
 
 ## Rules that must always hold
 1. Every working minute of a ticket's life is counted exactly once, as running or paused.
 2. A ticket is never left resolved by someone who hadn't seen all of the customer's replies.
 3. Where concurrent actions disagree about pausing, the clock keeps running.
-4. Once the network is back, every desk shows the same history and the same minutes.
+4. Once the network is back, every desk shows the same history and the same minutes, whichever desk
+   leads.
 5. Nothing that a desk recorded or a customer sent is lost or counted twice, whatever is delayed,
    repeated or crashes.
 6. An action that was made knowing all that came before it, and is known to all that came after it,
@@ -23,15 +24,21 @@
 10. Once the network is back, every desk shows the same waits.
 11. A wait is reported as missed exactly when it outlasted its promise: one of its minutes left it
     longer than the priority then in force allowed.
+12. A priority chosen at the lead desk is never overruled.
 
 ## Other rules
 - Every action is dated by one shared clock, to the minute. A desk never dates an action before one
   that it saw on the same ticket.
 - Within a minute, a ticket's opening comes first, then actions whose desks had seen fewer of its
-  events, and then those of desks that were declared earlier.
+  events, and then those of desks that were declared earlier. Answers count among those events, so one
+  can change which of two concurrent actions is overruled. Leading gives a desk no earlier place.
 - An overruled pause or resolution stops no minutes, not even those before the action that overruled it.
 - A pause or a resolution disagrees with a reply, and with a move to a running state, and with nothing
-  else. So if the workflow can't resolve a paused ticket, an earlier concurrent pause beats a resolution.
+  else. So if the workflow can't resolve a paused ticket, an earlier concurrent pause beats a resolution,
+  unless that's the lead desk's.
+- A move at the lead desk stands whatever the merged state is, unless rule 2 or 3 overrules it. That's so
+  even if the state differs because the lead's own earlier move was overruled.
+- Every desk's own view of a ticket lets the lead's actions prevail, as soon as it has heard of them.
 - An overruled action still counts against others. An overruled move to a running state overrules a
   concurrent pause or resolution. An outranked priority comes into force if its rival is taken back by a
   desk that never saw it, and can then cause a miss, though it's still listed as overruled.
@@ -41,8 +48,11 @@
 - A new priority restarts nothing. Its promises cover the minutes that have already been counted, so
   raising a priority can make a ticket or a wait late at once.
 - If several actions overrule a pause or a resolution, the report names the earliest.
-- A lower priority holds until a concurrent higher one is chosen, and isn't listed as overruled.
-- Of concurrent priorities with equal promises of a resolution, the earlier wins.
+- A priority holds until a concurrent one that beats it is chosen, and isn't listed as overruled.
+- Of concurrent priorities with equal promises of a resolution, the earlier wins, unless the other is the
+  lead desk's. A promise of an answer never helps to choose between priorities.
+- A priority that lost to the lead's, earlier or later, competes again if the lead's is replaced by a desk
+  that never saw the loser. It can then outrank the replacement, unless that's the lead's too.
 - A priority can be changed on a resolved ticket, but only matters to its deadline if it's reopened.
 - Using exactly the promised minutes meets the deadline. A longer promise doesn't undo a miss.
 - Lateness is judged after a minute's last action. So a ticket that's raised to a promise that it has
