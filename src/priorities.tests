@@ -41,3 +41,11 @@ test "taking back a raise leaves another desk's concurrent choice in force" {
 test "there's no priority before the opening" {
   expect choices_in_force(events_of([(1, :reply, [0, 0, 0])])) == [none]
 }
+
+test "a promise of an answer doesn't help to choose between priorities" {
+  // vip promises the quicker answer, and urgent the quicker resolution.
+  expect outcome([(1, :prioritize(urgent), [1, 0, 0]), (2, :prioritize(vip), [1, 0, 0])])
+    == "urgent urgent"
+  expect outcome([(2, :prioritize(vip), [1, 0, 0]), (1, :prioritize(urgent), [1, 0, 0])])
+    == "vip urgent"
+}

@@ -90,3 +90,17 @@ test "within a minute, an action whose desk had seen fewer of the ticket's event
   first.accept(second.act(pause, 2))
   expect first.story() == "open low@0, reply@1, reply@1, pause@2, resolve@2"
 }
+
+test "an answer counts toward the order within a minute" {
+  (has_answered, expected) = each(
+    (false, "open low@0, pause@2, resolve@2"),
+    (true, "open low@0, answer@1, resolve@2, pause@2"),
+  )
+
+  var first = Replica(0, 2), second = Replica(1, 2)
+  second.accept(first.act(:open(low)))
+  if has_answered { _ = first.act(:answer, 1) }
+  _ = first.act(pause, 2)
+  first.accept(second.act(resolve, 2))
+  expect first.story() == expected
+}
