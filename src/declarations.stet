@@ -1,6 +1,7 @@
 // Reads the top of a scenario, which declares its desks, office hours, workflow and network.
 import time
 import tzdata
+import ./history { Desk }
 import ./office { Hours, MinuteOfDay, Office, Weekday, minutes_per_day }
 import ./scenario { Faults, MinuteRange, Percent }
 import ./words { Mistake, Words, parse_size, parse_time, split_range }
@@ -11,6 +12,7 @@ pub type BuiltIn = open | reply | answer | priority | crash | restart | disconne
 
 table Keyword | may_repeat: Bool {
   desks       | false
+  lead        | false
   zone        | false
   hours       | true
   holiday     | true
@@ -32,6 +34,7 @@ pub type Declarations {
   pub readonly promises_answers: Bool = false,
   pub readonly moves: Map<Text, Move> = Map(),
   pub readonly faults: Faults = Faults {},
+  lead: Desk? = none,
   states: List<State> = [],
   after_reply: State? = none,
   used: List<Keyword> = [],
@@ -55,6 +58,7 @@ pub fn Declarations.read(edit self, edit words: Words) {
 
       @desks.push(name)
     }
+    :lead => @lead = words.parse("a declared desk", word => @desks.find(word))
     :zone => @office.zone = words.parse("a zone such as Europe/London", word => tzdata.load(word))
     :hours => @read_hours(edit words)
     :holiday => {
@@ -85,7 +89,7 @@ pub fn Declarations.finish(self) -> Workflow {
     }
   }
 
-  Workflow { start: @states[0], after_reply: @after_reply else @states[0] }
+  Workflow { start: @states[0], after_reply: @after_reply else @states[0], lead: @lead }
 }
 
 fn Declarations.read_hours(edit self, edit words: Words) {

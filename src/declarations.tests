@@ -40,6 +40,21 @@ test "a reply leads to the first state by default" {
   expect declared.finish().after_reply.name == "s"
 }
 
+test "a desk may be named as the lead, anywhere after the desks" {
+  needed = "desks a lead\nhours mon 09:00-17:00\npriority p 1\nstate s running\n"
+  expect declare(needed).finish().lead is none
+  expect declare(needed + "lead a").finish().lead == 0
+  expect declare(needed + "lead lead").finish().lead == 1
+}
+
+test "there's one lead, which is a declared desk" {
+  expect mistake_in("desks a b\nlead") == "expected a declared desk"
+  expect mistake_in("desks a b\nlead c") == "expected a declared desk, but found 'c'"
+  expect mistake_in("lead a\ndesks a b") == "expected a declared desk, but found 'a'"
+  expect mistake_in("desks a b\nlead a b") == "didn't expect 'b'"
+  expect mistake_in("desks a b\nlead a\nlead {each("a", "b")}") == "'lead' is declared twice"
+}
+
 test "every priority promises an answer, or none does" {
   declared = declare("priority p 120 answer 15\npriority answer 60 answer 0")
   expect declared.priorities.values().map(priority => priority.answer_promise) == [15, 0]

@@ -413,3 +413,36 @@ test "a missing promise of an answer, or an unknown move among the answers, exit
       == CommandResult { exit_code: 2, stderr: "ticket-clocks: {message}\n" }
   })
 }
+
+const supervised = """
+  hours mon-fri 09:00-17:00
+  priority low 960
+  priority normal 480
+  priority urgent 60
+  state active running
+  state second running
+  state onsite running
+  state waiting paused
+  state vendor paused
+  state done resolved
+  move escalate from active to second
+  move visit from active to onsite
+  move ask from active to waiting
+  move hold from active to vendor
+  move resolve from active onsite waiting to done
+
+  """
+
+test "an unknown lead, or a second one, exits with 2" with scenarios {
+  (leads, message) = each(
+    ("lead west", "line 2: expected a declared desk, but found 'west'"),
+    ("lead north\nlead south", "line 3: 'lead' is declared twice"),
+  )
+
+  input = "desks north south\n{leads}\n{supervised}"
+    + "2027-01-11 09:00 north open T-1 normal\n2027-01-11 10:00 end\n"
+  with_tool(() => {
+    expect run_command("", input: input)
+      == CommandResult { exit_code: 2, stderr: "ticket-clocks: {message}\n" }
+  })
+}

@@ -1,4 +1,5 @@
 // What a service declares about its tickets: their states, the moves between those, and priorities.
+import ./history { Desk }
 
 // What a state means for the clock. It only runs in a running state.
 pub type Mode = running | paused | resolved
@@ -20,6 +21,7 @@ pub data Move {
 pub data Workflow {
   start: State,
   after_reply: State,  // where a customer's reply takes a ticket whose clock has stopped
+  lead: Desk? = none,  // the desk whose moves and priorities prevail over concurrent ones
 } where start.mode == :running and after_reply.mode == :running
 
 // Every workflow has the first four. A reply is from the customer, and an answer is to them.
