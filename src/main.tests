@@ -446,3 +446,113 @@ test "an unknown lead, or a second one, exits with 2" with scenarios {
       == CommandResult { exit_code: 2, stderr: "ticket-clocks: {message}\n" }
   })
 }
+
+test "the lead resolves a ticket that a branch had put on hold" with scenarios {
+  script = """
+    2027-01-11 09:00 south open T-1 normal
+    2027-01-11 09:10 south disconnect
+    2027-01-11 09:20 south hold T-1
+    2027-01-11 10:00 north resolve T-1
+    2027-01-11 10:30 south reconnect
+    2027-01-11 12:00 end
+    """
+
+  expected = """
+    Ticket T-1: done, normal
+      Timeline
+        Mon 2027-01-11 09:00  south  open normal  active  normal  running 20 min
+        Mon 2027-01-11 09:20  south  hold         vendor  normal  paused 40 min
+        Mon 2027-01-11 10:00  north  resolve      done    normal
+      Working minutes: 20 running, 40 paused
+      Deadline: met
+
+    1 ticket, 0 missed deadlines. Every desk agrees.
+    Network: 17 messages sent, 2 lost, 0 repeated; 0 crashes.
+
+    """
+
+  expect_report("desks north south\nlead north\n{supervised}{script}", expected)
+}
+
+test "a branch acts from the state that the lead left, and the lead can still be refused"
+    with scenarios {
+  script = """
+    2027-01-11 09:00 south open T-1 normal
+    2027-01-11 09:10 south disconnect
+    2027-01-11 09:20 south escalate T-1
+    2027-01-11 09:30 north visit T-1
+    2027-01-11 09:40 north ask T-1
+    2027-01-11 10:00 south reconnect
+    2027-01-11 10:30 south resolve T-1
+    2027-01-11 12:00 end
+    """
+
+  expected = """
+    Ticket T-1: done, normal
+      Timeline
+        Mon 2027-01-11 09:00  south  open normal  active  normal  running 20 min
+        Mon 2027-01-11 09:20  south  escalate     second  normal  running 10 min
+        Mon 2027-01-11 09:30  north  visit        onsite  normal  running 60 min
+        Mon 2027-01-11 10:30  south  resolve      done    normal
+      Refused
+        Mon 2027-01-11 09:40  north  ask  not allowed while the desk saw it as onsite
+      Working minutes: 90 running, 0 paused
+      Deadline: met
+
+    1 ticket, 0 missed deadlines. Every desk agrees.
+    Network: 22 messages sent, 2 lost, 0 repeated; 0 crashes.
+
+    """
+
+  expect_report("desks south north\nlead north\n{supervised}{script}", expected)
+}
+
+test "only the lead's moves stand where the workflow doesn't allow them" with scenarios {
+  script = """
+    2027-01-11 09:00 north open T-1 normal
+    2027-01-11 09:00 north open T-2 normal
+    2027-01-11 09:00 north open T-3 normal
+    2027-01-11 09:10 south disconnect
+    2027-01-11 09:20 south resolve T-1
+    2027-01-11 09:20 north ask T-2
+    2027-01-11 09:20 north ask T-3
+    2027-01-11 09:50 north ask T-1
+    2027-01-11 09:50 south hold T-2
+    2027-01-11 09:50 south resolve T-3
+    2027-01-11 11:00 end
+    """
+
+  expected = """
+    Ticket T-1: waiting, normal
+      Timeline
+        Mon 2027-01-11 09:00  north  open normal  active   normal  running 20 min
+        Mon 2027-01-11 09:20  south  resolve      done     normal  paused 30 min
+        Mon 2027-01-11 09:50  north  ask          waiting  normal  paused 70 min
+      Working minutes: 20 running, 100 paused
+      Deadline: 460 of 480 min left
+
+    Ticket T-2: waiting, normal
+      Timeline
+        Mon 2027-01-11 09:00  north  open normal       active   normal  running 20 min
+        Mon 2027-01-11 09:20  north  ask               waiting  normal  paused 30 min
+        Mon 2027-01-11 09:50  south  hold (overruled)  waiting  normal  paused 70 min
+      Overruled
+        Mon 2027-01-11 09:50  south  hold  not allowed once the ticket was waiting
+      Working minutes: 20 running, 100 paused
+      Deadline: 460 of 480 min left
+
+    Ticket T-3: done, normal
+      Timeline
+        Mon 2027-01-11 09:00  north  open normal  active   normal  running 20 min
+        Mon 2027-01-11 09:20  north  ask          waiting  normal  paused 30 min
+        Mon 2027-01-11 09:50  south  resolve      done     normal
+      Working minutes: 20 running, 30 paused
+      Deadline: met
+
+    3 tickets, 0 missed deadlines. Every desk agrees.
+    Network: 23 messages sent, 6 lost, 0 repeated; 0 crashes.
+
+    """
+
+  expect_report("desks north south\nlead north\n{supervised}{script}", expected)
+}

@@ -1,4 +1,4 @@
-import ./samples { active, low, pause, resolve, resume, support, urgent }
+import ./samples { active, led_by, low, pause, reopen, resolve, resume, support, urgent, waiting }
 
 fn Replica.act(edit self, action: Action, now: Minute = 0) -> Event {
   @record(support, "T", action, now)
@@ -103,4 +103,18 @@ test "an answer counts toward the order within a minute" {
   _ = first.act(pause, 2)
   first.accept(second.act(resolve, 2))
   expect first.story() == expected
+}
+
+test "the lead refuses what its own view doesn't allow, and every view lets its moves prevail" {
+  workflow = led_by(0)
+  var lead = Replica(0, 2), branch = Replica(1, 2)
+  branch.accept(lead.record(workflow, "T", :open(low), 0))
+  expect lead.record(workflow, "T", resume, 1) fails :not_allowed(active)
+
+  resolution = branch.record(workflow, "T", resolve, 2)
+  branch.accept(lead.record(workflow, "T", pause, 3))
+  lead.accept(resolution)
+  var desk = each(lead, branch)
+  expect desk.record(workflow, "T", reopen, 4) fails :not_allowed(waiting)
+  expect desk.record(workflow, "T", resume, 4).action == resume
 }

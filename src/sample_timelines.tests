@@ -1,8 +1,8 @@
 // Generated histories and their timelines, for the tests of several modules.
 import ./calendar { Calendar, Minute }
-import ./history { Event, History }
+import ./history { Desk, Event, History }
 import ./samples {
-  ask, escalate, events_of, high, low, pause, reopen, resolve, resume, support, urgent, vip,
+  ask, escalate, events_of, high, led_by, low, pause, reopen, resolve, resume, urgent, vip,
 }
 import ./timeline { Timeline, merge }
 import ./workflow { Action }
@@ -14,10 +14,10 @@ pub fn part_time(end: Minute) -> Calendar {
   calendar
 }
 
-pub fn timeline_of(events: [Event], now: Minute) -> Timeline? {
+pub fn timeline_of(events: [Event], now: Minute, lead: Desk? = none) -> Timeline? {
   var history = History()
   for event in reverse events { history.add(event) }
-  merge(support, part_time(now), history, now)
+  merge(led_by(lead), part_time(now), history, now)
 }
 
 pub type SampleDesk = Int where 0 <= it <= 2

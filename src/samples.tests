@@ -8,6 +8,8 @@ pub const waiting = State { name: "waiting", mode: :paused }
 pub const resolved = State { name: "resolved", mode: :resolved }
 pub const support = Workflow { start: active, after_reply: active }
 
+pub fn led_by(lead: Desk?) -> Workflow { Workflow { ..support, lead } }
+
 pub const low = Priority { name: "low", promise: 30, answer_promise: 9 }
 pub const high = Priority { name: "high", promise: 10, answer_promise: 5 }
 pub const vip = Priority { name: "vip", promise: 10, answer_promise: 0 }  // ties with high

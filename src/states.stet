@@ -1,7 +1,7 @@
 // Decides which of a history's moves stand, and so which state the ticket is in after each event.
 import ./history { Event }
 import ./opposition { is_unopposed, runs }
-import ./workflow { Action, State, Workflow }
+import ./workflow { State, Workflow }
 
 pub type Objection =
   | kept_running  // a concurrent event runs the clock
@@ -28,7 +28,7 @@ pub fn rule_on(workflow: Workflow, events: [Event]) -> List<Ruling> {
   var rulings = List<Ruling>()
   for position, is_opposed in opposition.which_are_opposed(events) {
     state = last_state(workflow, rulings)
-    rulings.push(rule_on_one(workflow, events[position].action, state, is_opposed))
+    rulings.push(rule_on_one(workflow, events[position], state, is_opposed))
   }
 
   rulings
@@ -40,14 +40,17 @@ pub fn last_state(workflow: Workflow, rulings: [Ruling]) -> read State {
   if rulings.last() is some(ruling) { ruling.state } else { workflow.start }
 }
 
-fn rule_on_one(workflow: Workflow, action: Action, state: State, is_opposed: Bool) -> Ruling {
-  match action {
+fn rule_on_one(workflow: Workflow, event: Event, state: State, is_opposed: Bool) -> Ruling {
+  match event.action {
     :open(_) | :answer | :prioritize(_) => Ruling { state }
     :reply => Ruling { state: if state.mode == :running { state } else { workflow.after_reply } }
     :move(move) => {
+      // This holds for the lead too, or it could hide a reply or stop a clock that's in dispute.
       if move.to.mode != :running and is_opposed {
         return Ruling { state, objection: :kept_running }
       }
+
+      if event.desk == workflow.lead { return Ruling { state: move.to } }
 
       // Its desk may have seen a different stopped state. The clock has to restart all the same.
       restarts_clock = move.to.mode == :running and state.mode != :running
@@ -87,10 +90,11 @@ pub spec fn follows_rules(
       and ruling.state == if is_restarted { workflow.after_reply } else { before }
   }
 
+  is_allowed = move.from.has(before.name) or workflow.lead == event.desk
   stands = if move.to.mode == :running {
-    move.from.has(before.name) or before.mode != :running
+    is_allowed or before.mode != :running
   } else {
-    move.from.has(before.name) and is_unopposed(events, position)
+    is_allowed and is_unopposed(events, position)
   }
 
   is_kept_running = move.to.mode != :running and not is_unopposed(events, position)

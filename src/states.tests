@@ -1,11 +1,11 @@
 import ./history { Desk }
-import ./samples { escalate, events_of, low, pause, reopen, resolve, resume, support }
+import ./samples { escalate, events_of, led_by, low, pause, reopen, resolve, resume }
 import ./workflow { Action }
 
 // Desk 0 opens the ticket first. Returns the state after each of the other events.
-fn outcome(lines: [(Desk, Action, [Size; 3])]) -> Text {
+fn outcome(lines: [(Desk, Action, [Size; 3])], lead: Desk? = none) -> Text {
   events = events_of([(0, Action.open(low), [0, 0, 0])] + lines)
-  rulings = rule_on(support, events)
+  rulings = rule_on(led_by(lead), events)
   described = List<Text>.filled_by(events.size, position => {
     state = rulings[position].state.name
     match rulings[position].objection {
@@ -65,4 +65,27 @@ test "an answer changes no state, overrules nothing and isn't overruled" {
   expect outcome([(1, :answer, [1, 0, 0]), (0, resolve, [1, 0, 0]), (0, :answer, [2, 0, 0])])
     == "active resolved resolved"
   expect outcome([(0, :reply, [1, 0, 0]), (1, :answer, [1, 0, 0])]) == "active active"
+}
+
+test "the lead's move stands from any merged state, and the others' are judged from where it led" {
+  lines: List<(Desk, Action, [Size; 3])> = [
+    (1, resolve, [1, 0, 0]),
+    (0, pause, [1, 0, 0]),
+    (2, resolve, [1, 0, 0]),
+  ]
+  expect outcome(lines, lead: 0) == "resolved waiting resolved"
+  expect outcome(lines, lead: 1) == "resolved resolved(not allowed) resolved(not allowed)"
+  expect outcome(lines, lead: 2) == "resolved resolved(not allowed) resolved"
+}
+
+test "the lead's pause or resolution still loses to a concurrent action that runs the clock" {
+  stop = each(pause, resolve)
+  (runner, state) = each((Action.reply, "active"), (escalate, "escalated"))
+  expect outcome([(1, runner, [1, 0, 0]), (0, stop, [1, 0, 0])], lead: 0) == "{state} {state}(by 1)"
+  expect outcome([(0, stop, [1, 0, 0]), (1, runner, [1, 0, 0])], lead: 0) == "active(by 2) {state}"
+}
+
+test "the lead's move stands even if its own move before it was overruled" {
+  expect outcome([(0, pause, [1, 0, 0]), (1, escalate, [1, 0, 0]), (0, resume, [2, 0, 0])], lead: 0)
+    == "active(by 2) escalated active"
 }

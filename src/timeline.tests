@@ -1,5 +1,5 @@
 import ./history { Desk }
-import ./sample_timelines { Happening, play, timeline_of }
+import ./sample_timelines { Happening, SampleDesk, play, timeline_of }
 import ./samples {
   escalate, events_of, high, low, pause, reopen, resolve, resolved, resume, support, urgent, vip,
 }
@@ -72,7 +72,7 @@ test "a raise restarts nothing, but doesn't make a ticket late that's resolved i
 
 fn knew(a: Event, b: Event) -> Bool { a.seen[b.desk] > b.number }
 
-fn model_state(events: [Event], count: Int) -> State {
+fn model_state(events: [Event], count: Int, lead: Desk?) -> State {
   var state = support.start
   for event in events[..count] {
     if event.action is :reply and state.mode != :running { state = support.after_reply }
@@ -83,6 +83,7 @@ fn model_state(events: [Event], count: Int) -> State {
     })
 
     if move.to.mode != :running and is_contested { continue }
+    if event.desk == lead { state = move.to }
     if move.from.has(state.name) or (move.to.mode == :running and state.mode != :running) {
       state = move.to
     }
@@ -108,7 +109,7 @@ fn model_priority(events: [Event]) -> Priority {
 test "a timeline matches a model that goes minute by minute" (happenings: List<Happening>) {
   events = play(happenings)
   now = events[events.size - 1].at + 12
-  states = List.filled_by(events.size + 1, count => model_state(events, count))
+  states = List.filled_by(events.size + 1, count => model_state(events, count, none))
   var expected = Tally {}
   for minute in 0..now {
     count = events.count(event => event.at <= minute)
@@ -128,6 +129,18 @@ test "a timeline matches a model that goes minute by minute" (happenings: List<H
   expect timeline.steps.sum(step => step.minutes) == expected.running + expected.paused
   expect timeline.steps.filter(step => step.state.mode == :running).sum(step => step.minutes)
     == expected.running
+}
+
+test "each step has the model's state, whichever desk leads" (
+  happenings: List<Happening>,
+  lead: SampleDesk,
+) {
+  events = play(happenings)
+  timeline = timeline_of(events, events[events.size - 1].at, lead) else panic("it's open")
+  for position, step in timeline.steps {
+    expect step.state == model_state(events, position + 1, lead)
+    if step.event.desk == lead { expect step.overruling != :not_allowed }
+  }
 }
 
 test "each step has the model's priority, and only a contested priority is overruled" (
