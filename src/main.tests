@@ -556,3 +556,102 @@ test "only the lead's moves stand where the workflow doesn't allow them" with sc
 
   expect_report("desks north south\nlead north\n{supervised}{script}", expected)
 }
+
+test "a branch's later raise is outranked by the lead's priority, and makes no wait late"
+    with scenarios {
+  script = """
+    2027-01-11 09:00 north open T-1 normal
+    2027-01-11 09:10 south disconnect
+    2027-01-11 09:20 north priority T-1 low
+    2027-01-11 09:30 south priority T-1 urgent
+    2027-01-11 10:30 north resolve T-1
+    2027-01-11 11:00 end
+    """
+
+  expected = """
+    Ticket T-1: done, low
+      Timeline
+        Mon 2027-01-11 09:00  north  open normal                  active  normal  running 20 min
+        Mon 2027-01-11 09:20  north  priority low                 active  low     running 10 min
+        Mon 2027-01-11 09:30  south  priority urgent (overruled)  active  low     running 60 min
+        Mon 2027-01-11 10:30  north  resolve                      done    low
+      Overruled
+        Mon 2027-01-11 09:30  south  priority urgent  outranked by 'priority low' at north, Mon 2027-01-11 09:20
+      Waits
+        Mon 2027-01-11 09:00  north  open normal  90 min  until 'resolve' at north, Mon 2027-01-11 10:30  met
+      Working minutes: 90 running, 0 paused
+      Deadline: met
+
+    1 ticket, 0 missed deadlines. Every desk agrees.
+    1 wait, 0 missed, 0 unanswered.
+    Network: 18 messages sent, 3 lost, 0 repeated; 0 crashes.
+
+    """
+
+  promising = supervised
+    .replace("low 960", "low 960 answer 120")
+    .replace("normal 480", "normal 480 answer 60")
+    .replace("urgent 60", "urgent 60 answer 15")
+  expect_report("desks north south\nlead north\n{promising}{script}", expected)
+}
+
+test "an earlier raise keeps its miss, and a desk that has seen the lead's priority replaces it"
+    with scenarios {
+  script = """
+    2027-01-11 09:00 north open T-1 normal
+    2027-01-11 09:10 south disconnect
+    2027-01-11 09:30 south priority T-1 urgent
+    2027-01-11 10:30 north priority T-1 low
+    2027-01-11 11:00 south reconnect
+    2027-01-11 11:30 south priority T-1 normal
+    2027-01-11 12:00 end
+    """
+
+  expected = """
+    Ticket T-1: active, normal
+      Timeline
+        Mon 2027-01-11 09:00  north  open normal      active  normal  running 30 min
+        Mon 2027-01-11 09:30  south  priority urgent  active  urgent  running 60 min
+        Mon 2027-01-11 10:30  north  priority low     active  low     running 60 min
+        Mon 2027-01-11 11:30  south  priority normal  active  normal  running 30 min
+      Working minutes: 180 running, 0 paused
+      Deadline: MISSED at Mon 2027-01-11 10:00 (urgent allows 60 min)
+
+    1 ticket, 1 missed deadline. Every desk agrees.
+    Network: 22 messages sent, 2 lost, 0 repeated; 0 crashes.
+
+    """
+
+  expect_report("desks north south\nlead north\n{supervised}{script}", expected)
+}
+
+test "once the lead's priority is replaced, the choices that remain compete by their promises"
+    with scenarios {
+  script = """
+    2027-01-11 09:00 north open T-1 normal
+    2027-01-11 09:10 north priority T-1 low
+    2027-01-11 09:20 east disconnect
+    2027-01-11 09:30 east priority T-1 urgent
+    2027-01-11 09:40 south priority T-1 normal
+    2027-01-11 09:50 end
+    """
+
+  expected = """
+    Ticket T-1: active, urgent
+      Timeline
+        Mon 2027-01-11 09:00  north  open normal                  active  normal  running 10 min
+        Mon 2027-01-11 09:10  north  priority low                 active  low     running 20 min
+        Mon 2027-01-11 09:30  east   priority urgent              active  urgent  running 10 min
+        Mon 2027-01-11 09:40  south  priority normal (overruled)  active  urgent  running 10 min
+      Overruled
+        Mon 2027-01-11 09:40  south  priority normal  outranked by 'priority urgent' at east, Mon 2027-01-11 09:30
+      Working minutes: 50 running, 0 paused
+      Deadline: 10 of 60 min left
+
+    1 ticket, 0 missed deadlines. Every desk agrees.
+    Network: 60 messages sent, 3 lost, 0 repeated; 0 crashes.
+
+    """
+
+  expect_report("desks north south east\nlead north\n{supervised}{script}", expected)
+}

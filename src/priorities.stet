@@ -1,22 +1,24 @@
 // Decides which priority is in force after each event of a history.
 //
 // A choice of priority replaces the ones that its desk had seen. Of those that are left, which are
-// concurrent, the one with the shortest promise is in force, or the earliest of several. So a desk
-// can take back its own mistake, but it can't undo a raise that it never heard of.
-import ./history { Event }
+// concurrent, the lead desk's is in force. If it has none, that's the one with the shortest
+// promise, or the earliest of several. So a desk can take back its own mistake, but only the lead
+// can undo a raise that it never heard of.
+import ./history { Desk, Event }
 
 // For each event, returns the position of the event whose priority is then in force. That's none
 // until the ticket is opened.
-pub fn choices_in_force(events: [Event]) -> List<Size?> {
+pub fn choices_in_force(events: [Event], lead: Desk?) -> List<Size?> {
   claim result.size == events.size
-  claim every now in 0..events.size { is_in_force(events, now, result[now]) }
+  claim every now in 0..events.size { is_in_force(events, lead, now, result[now]) }
 
   var in_force = List<Size?>(), contenders = List<Choice>()
   for position, event in events {
-    invariant every now in 0..position { is_in_force(events, now, in_force[now]) }
+    invariant every now in 0..position { is_in_force(events, lead, now, in_force[now]) }
     invariant every choice in contenders {
       is_contender(events, position - 1, choice.position)
         and choice.promise == promise_of(events[choice.position])
+        and choice.is_by_lead == (lead == events[choice.position].desk)
     }
 
     invariant every other in 0..position {
@@ -31,16 +33,21 @@ pub fn choices_in_force(events: [Event]) -> List<Size?> {
 
     if event.action.priority() is some(priority) {
       contenders.retain(choice => not event.saw(events[choice.position]))
-      contenders.push(Choice { position, promise: priority.promise })
+      contenders.push(Choice {
+        position,
+        promise: priority.promise,
+        is_by_lead: event.desk == lead,
+      })
     }
 
-    in_force.push(contenders.min_by(choice => choice.promise)?.position)
+    by_lead = contenders.last_where(choice => choice.is_by_lead)?.position
+    in_force.push(by_lead else contenders.min_by(choice => choice.promise)?.position)
   }
 
   in_force
 }
 
-type Choice { position: Size, promise: Size }
+type Choice { position: Size, promise: Size, is_by_lead: Bool }
 
 pub spec fn chooses(event: Event) -> Bool { event.action is :open(_) | :prioritize(_) }
 
@@ -57,12 +64,17 @@ spec fn is_contender(events: [Event], now: Int, position: Int) -> Bool {
     }
 }
 
-pub spec fn is_in_force(events: [Event], now: Int, choice: Size?) -> Bool {
+pub spec fn is_in_force(events: [Event], lead: Desk?, now: Int, choice: Size?) -> Bool {
   position = choice else return every other in 0..now + 1 { not is_contender(events, now, other) }
   is_contender(events, now, position) and every other in 0..now + 1 {
     if is_contender(events, now, other) {
-      promise_of(events[position]) < promise_of(events[other])
-        or (promise_of(events[position]) == promise_of(events[other]) and position <= other)
+      if lead == events[other].desk {
+        lead == events[position].desk and other <= position
+      } else {
+        lead == events[position].desk
+          or promise_of(events[position]) < promise_of(events[other])
+          or (promise_of(events[position]) == promise_of(events[other]) and position <= other)
+      }
     }
   }
 }

@@ -3,9 +3,9 @@ import ./samples { events_of, high, low, pause, urgent, vip }
 import ./workflow { Action }
 
 // Desk 0 opens the ticket first, as "high". Returns the priority after each of the other events.
-fn outcome(lines: [(Desk, Action, [Size; 3])]) -> Text {
+fn outcome(lines: [(Desk, Action, [Size; 3])], lead: Desk? = none) -> Text {
   events = events_of([(0, Action.open(high), [0, 0, 0])] + lines)
-  choices_in_force(events)[1..]
+  choices_in_force(events, lead)[1..]
     .map(choice => {
       priority = events[choice else panic("it's open")].action.priority() else panic("a choice")
       priority.name
@@ -39,7 +39,7 @@ test "taking back a raise leaves another desk's concurrent choice in force" {
 }
 
 test "there's no priority before the opening" {
-  expect choices_in_force(events_of([(1, :reply, [0, 0, 0])])) == [none]
+  expect choices_in_force(events_of([(1, :reply, [0, 0, 0])]), none) == [none]
 }
 
 test "a promise of an answer doesn't help to choose between priorities" {
@@ -48,4 +48,27 @@ test "a promise of an answer doesn't help to choose between priorities" {
     == "urgent urgent"
   expect outcome([(2, :prioritize(vip), [1, 0, 0]), (1, :prioritize(urgent), [1, 0, 0])])
     == "vip urgent"
+}
+
+test "the lead's priority wins from when it was chosen, whatever its rival promises" {
+  rival = each(low, vip, urgent)
+  expect outcome([(1, :prioritize(high), [1, 0, 0]), (2, :prioritize(rival), [1, 0, 0])], lead: 1)
+    == "high high"
+  expect outcome([(2, :prioritize(rival), [1, 0, 0]), (1, :prioritize(high), [1, 0, 0])], lead: 1)
+    == "{rival.name} high"
+}
+
+test "an opening at the lead doesn't outrank the choices that saw it" {
+  expect outcome([(1, :prioritize(low), [1, 0, 0]), (2, :prioritize(urgent), [1, 0, 0])], lead: 0)
+    == "low urgent"
+}
+
+test "a priority that lost to the lead's returns if another desk replaces that without seeing it" {
+  lines: List<(Desk, Action, [Size; 3])> = [
+    (2, :prioritize(urgent), [1, 0, 0]),
+    (0, :prioritize(low), [1, 0, 0]),
+  ]
+  expect outcome(lines + [(1, :prioritize(vip), [2, 0, 0])], lead: 0) == "urgent low urgent"
+  expect outcome(lines + [(1, :prioritize(vip), [2, 0, 1])], lead: 0) == "urgent low vip"
+  expect outcome(lines + [(0, :prioritize(vip), [2, 0, 0])], lead: 0) == "urgent low vip"
 }

@@ -99,7 +99,7 @@ fn steps_of(workflow: Workflow, events: [Event]) -> List<Step>? {
     every step in steps { step.minutes == 0 }
   }
 
-  choices = priorities.choices_in_force(events)
+  choices = priorities.choices_in_force(events, workflow.lead)
   opening = try choices.find_where(choice => choice is not none)
   var steps = List<Step>()
   rulings = states.rule_on(workflow, events)
@@ -110,7 +110,7 @@ fn steps_of(workflow: Workflow, events: [Event]) -> List<Step>? {
     }
 
     invariant every i, step in steps { names_true_opponent(events, i, step) }
-    invariant every i, step in steps { has_right_priority(events, i, step) }
+    invariant every i, step in steps { has_right_priority(workflow, events, i, step) }
 
     // A reply is only dated before the opening if its desk's clock is slow.
     chosen_by = choices[position] else opening
@@ -125,7 +125,7 @@ fn steps_of(workflow: Workflow, events: [Event]) -> List<Step>? {
     }
 
     steps.push(Step { event: events[position], overruling, state: ruling.state, priority })
-    prove takes_priority_from(events, position, steps[position], chosen_by)
+    prove takes_priority_from(workflow, events, position, steps[position], chosen_by)
   }
 
   steps
@@ -151,7 +151,7 @@ spec fn tells_history(workflow: Workflow, events: [Event], steps: [Step]) -> Boo
     step.event == events[i]
       and follows_rules(workflow, events, i, state_before(workflow, steps, i), ruling_of(step))
       and names_true_opponent(events, i, step)
-      and has_right_priority(events, i, step)
+      and has_right_priority(workflow, events, i, step)
   }
 }
 
@@ -173,18 +173,26 @@ spec fn names_true_opponent(events: [Event], position: Int, step: Step) -> Bool 
   if step.overruling is some(:kept_running(by)) { opposes(events, by, position) } else { true }
 }
 
-spec fn has_right_priority(events: [Event], position: Int, step: Step) -> Bool {
-  any source: Size { takes_priority_from(events, position, step, source) }
+spec fn has_right_priority(workflow: Workflow, events: [Event], position: Int, step: Step) -> Bool {
+  any source: Size {
+    takes_priority_from(workflow, events, position, step, source)
+  }
 }
 
 // A step has the priority in force, or the opening's if there's none yet. It's outranked exactly if
 // it chose another.
-spec fn takes_priority_from(events: [Event], position: Int, step: Step, source: Size) -> Bool {
+spec fn takes_priority_from(
+  workflow: Workflow,
+  events: [Event],
+  position: Int,
+  step: Step,
+  source: Size,
+) -> Bool {
   choice = events.get(source) else return false
   is_before_opening = position < source and every i in 0..source { not chooses(events[i]) }
   chose_another =
     step.event.action is :open(wanted) | :prioritize(wanted) and wanted != step.priority
-  (is_in_force(events, position, source) or is_before_opening)
+  (is_in_force(events, workflow.lead, position, source) or is_before_opening)
     and (choice.action is :open(chosen) | :prioritize(chosen) and chosen == step.priority)
     and if step.overruling is some(:outranked(by)) {
       chose_another and by == source

@@ -92,24 +92,24 @@ fn model_state(events: [Event], count: Int, lead: Desk?) -> State {
   state
 }
 
-fn model_priority(events: [Event]) -> Priority {
+fn model_priority(events: [Event], lead: Desk?) -> Priority {
   choices = events.filter(event => event.action is :open(_) | :prioritize(_))
   var best: Priority? = none
   for choice in choices {
     if choices.any(other => knew(other, choice)) { continue }
-    if choice.action is :open(p) | :prioritize(p)
-        and p.promise < (best?.promise else Int.max_value()) {
-      best = p
-    }
+    priority = choice.action.priority() else panic("it's a choice")
+    if choice.desk == lead { return priority }
+    if priority.promise < (best?.promise else Int.max_value()) { best = priority }
   }
 
   best else panic("it's open")
 }
 
 test "a timeline matches a model that goes minute by minute" (happenings: List<Happening>) {
+  lead: Desk? = each(none, 0, 1, 2)
   events = play(happenings)
   now = events[events.size - 1].at + 12
-  states = List.filled_by(events.size + 1, count => model_state(events, count, none))
+  states = List.filled_by(events.size + 1, count => model_state(events, count, lead))
   var expected = Tally {}
   for minute in 0..now {
     count = events.count(event => event.at <= minute)
@@ -119,11 +119,11 @@ test "a timeline matches a model that goes minute by minute" (happenings: List<H
       if mode == :running { expected.running += 1 } else { expected.paused += 1 }
     }
 
-    is_late = mode != :resolved and expected.running > model_priority(events[..count]).promise
+    is_late = mode != :resolved and expected.running > model_priority(events[..count], lead).promise
     if is_late and expected.missed_at is none { expected.missed_at = minute }
   }
 
-  timeline = timeline_of(events, now) else panic("it's open")
+  timeline = timeline_of(events, now, lead) else panic("it's open")
   expect timeline.tally == expected
   expect timeline.steps.map(step => step.state) == states[1..]
   expect timeline.steps.sum(step => step.minutes) == expected.running + expected.paused
@@ -146,14 +146,15 @@ test "each step has the model's state, whichever desk leads" (
 test "each step has the model's priority, and only a contested priority is overruled" (
   happenings: List<Happening>,
 ) {
+  lead: Desk? = each(none, 0, 1, 2)
   events = play(happenings)
-  timeline = timeline_of(events, events[events.size - 1].at) else panic("it's open")
+  timeline = timeline_of(events, events[events.size - 1].at, lead) else panic("it's open")
   for position, step in timeline.steps {
-    priority = model_priority(events[..position + 1])
+    priority = model_priority(events[..position + 1], lead)
     expect step.priority == priority
     :prioritize(wanted) = step.event.action else continue
     expect (step.overruling is none) == (wanted == priority)
-    if events[..position].all(earlier => knew(step.event, earlier)) {
+    if step.event.desk == lead or events[..position].all(earlier => knew(step.event, earlier)) {
       expect step.overruling is none
     }
   }
