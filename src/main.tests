@@ -655,3 +655,46 @@ test "once the lead's priority is replaced, the choices that remain compete by t
 
   expect_report("desks north south east\nlead north\n{supervised}{script}", expected)
 }
+
+test "the lead's resolution hides no reply, and its pause stops no clock that a branch ran"
+    with scenarios {
+  script = """
+    2027-01-11 09:00 north open T-1 normal
+    2027-01-11 09:00 north open T-2 normal
+    2027-01-11 09:10 south disconnect
+    2027-01-11 09:20 south reply T-1
+    2027-01-11 09:20 south escalate T-2
+    2027-01-11 09:30 north resolve T-1
+    2027-01-11 09:30 north hold T-2
+    2027-01-11 10:00 end
+    """
+
+  expected = """
+    Ticket T-1: active, normal
+      Timeline
+        Mon 2027-01-11 09:00  north  open normal          active  normal  running 20 min
+        Mon 2027-01-11 09:20  south  reply                active  normal  running 10 min
+        Mon 2027-01-11 09:30  north  resolve (overruled)  active  normal  running 30 min
+      Overruled
+        Mon 2027-01-11 09:30  north  resolve  hadn't seen 'reply' at south, Mon 2027-01-11 09:20
+      Working minutes: 60 running, 0 paused
+      Deadline: 420 of 480 min left
+
+    Ticket T-2: second, normal
+      Timeline
+        Mon 2027-01-11 09:00  north  open normal       active  normal  running 20 min
+        Mon 2027-01-11 09:20  south  escalate          second  normal  running 10 min
+        Mon 2027-01-11 09:30  north  hold (overruled)  second  normal  running 30 min
+      Overruled
+        Mon 2027-01-11 09:30  north  hold  hadn't seen 'escalate' at south, Mon 2027-01-11 09:20
+      Working minutes: 60 running, 0 paused
+      Deadline: 420 of 480 min left
+
+    2 tickets, 0 missed deadlines. Every desk agrees.
+    """
+
+  input = "desks north south\nlead north\n{supervised}{script}"
+  with_tool(() => {
+    expect run_command("", input: input).stdout.starts_with(expected)
+  })
+}

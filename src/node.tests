@@ -1,4 +1,4 @@
-import ./samples { escalate, high, low, pause, reopen, resolve, resume, support, urgent }
+import ./samples { escalate, high, led_by, low, pause, reopen, resolve, resume, urgent }
 import ./states
 
 type SampleDesk = Int where 0 <= it <= 2
@@ -25,6 +25,7 @@ type Desks {
   in_flight: List<Envelope> = [],
   recorded: List<Recorded> = [],
   now: Minute = 0,
+  lead: Desk? = none,
 }
 
 fn Desks.events(self, desk: Desk, ticket: Str) -> List<Event> {
@@ -34,7 +35,7 @@ fn Desks.events(self, desk: Desk, ticket: Str) -> List<Event> {
 
 fn Desks.act(edit self, desk: Desk, ticket: Str, action: Action) {
   held = @events(desk, ticket)
-  sent = @nodes[desk].act(support, ticket, action, @now) catch _ { return }
+  sent = @nodes[desk].act(led_by(@lead), ticket, action, @now) catch _ { return }
   @in_flight += sent
   @recorded.push(Recorded { ticket, action, desk, held })
 }
@@ -58,10 +59,10 @@ fn Desks.settle(edit self) {
   expect @nodes.all(node => node.polls().is_empty())
 }
 
-fn play(happenings: [Happening]) -> Desks {
+fn play(happenings: [Happening], lead: Desk? = none) -> Desks {
   actions: List<Action> = [pause, resume, escalate, resolve, reopen, :reply, :answer, :open(low)]
     + [low, high, urgent].map(priority => Action.prioritize(priority))
-  var desks = Desks {}
+  var desks = Desks { lead }
   desks.act(0, "first", :open(high))
   desks.settle()
   desks.act(1, "second", :open(low))
@@ -123,10 +124,10 @@ test "every desk ends up with each action once, and with what its desk had reall
 test "an action follows all that it saw, and stands if nothing is concurrent with it" (
   happenings: List<Happening>,
 ) {
-  desks = play(happenings)
+  desks = play(happenings, each(none, 0, 1, 2))
   for ticket in Ticket.all {
     events = desks.events(0, ticket.name)
-    for position, ruling in states.rule_on(support, events) {
+    for position, ruling in states.rule_on(led_by(desks.lead), events) {
       event = events[position]
       expect not events[position..].any(later => event.saw(later))
       for seen in events.filter(other => event.saw(other)) { expect covers(event.seen, seen.seen) }

@@ -1,6 +1,6 @@
 import ./office { Office }
 import ./sample_timelines { part_time }
-import ./samples { escalate, high, low, pause, reopen, resolve, resume, support, urgent }
+import ./samples { escalate, high, led_by, low, pause, reopen, resolve, resume, support, urgent }
 import ./scenario { Command }
 import ./states
 import ./timeline
@@ -9,12 +9,20 @@ import ./waits
 fn act(action: Action) -> Command { :act("T", action) }
 
 // Desk 0 opens a ticket at minute 0, before the script.
-fn play(script: [(Minute, Desk, Command)], faults: Faults = Faults {}, seed: Int = 1) -> Outcome {
+fn play(
+  script: [(Minute, Desk, Command)],
+  faults: Faults = Faults {},
+  seed: Int = 1,
+  lead: Desk? = none,
+) -> Outcome {
   cues =
     ([(0, 0, act(:open(low)))] + script).map(((at, desk, command)) => Cue { at, desk, command })
   end = cues[cues.size - 1].at + 1
   desks: List<Text> = ["a", "b", "c"]
-  run(Scenario { desks, office: Office {}, workflow: support, faults, script: cues, end }, seed)
+  run(
+    Scenario { desks, office: Office {}, workflow: led_by(lead), faults, script: cues, end },
+    seed,
+  )
 }
 
 fn Outcome.story(self) -> Text {
@@ -194,6 +202,34 @@ test "whatever goes wrong, the desks show the same waits, and none is unanswered
   (mode, measured) = shown[0]
   if mode == :resolved {
     expect measured.all(wait => wait.exchange.answer is not none)
+  }
+}
+
+test "whichever desk leads, the desks agree, and its priorities stand but it hides no reply" (
+  lines: List<(Short, SampleDesk, Pick)>,
+  trouble: Trouble,
+  seed: Int,
+) {
+  lead = each(0..3)
+  script = script_of(lines)
+  end = (script.last()?.0 else 0) + 1
+  shown = play(script, trouble.faults(), seed, lead).replicas.map(replica => {
+    timeline.merge(led_by(lead), part_time(end), replica.histories["T"], end)
+      else panic("it's open")
+  })
+
+  expect shown.all(other => other == shown[0])
+  steps = shown[0].steps
+  for step in steps.filter(step => step.event.desk == lead) {
+    expect step.overruling is none | some(:kept_running(_))
+    if step.event.action is :prioritize(wanted) { expect step.priority == wanted }
+  }
+
+  if steps[steps.size - 1].state.mode == :resolved {
+    replies = steps.filter(step => step.event.action is :reply)
+    expect steps.any(step => {
+      step.event.action == resolve and replies.all(reply => step.event.saw(reply.event))
+    })
   }
 }
 

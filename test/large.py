@@ -1,5 +1,5 @@
 #!/usr/bin/env python3
-"""Plays 5,000 tickets on five desks over a bad network, and audits the printed report."""
+"""Plays 5,000 tickets on five desks over a bad network, with and without a lead, and audits the reports."""
 import collections
 import datetime
 import os
@@ -32,6 +32,7 @@ FORMAT = "%Y-%m-%d %H:%M"
 TICKETS = 5000
 PROMISES = {"normal": 60, "urgent": 15}
 ANSWER_PROMISES = {"normal": 40, "urgent": 10}
+TARGETS = {"pause": "waiting", "resume": "active", "resolve": "resolved", "reopen": "active"}
 
 
 def worked_before(time):
@@ -88,6 +89,19 @@ def audit_overrulings(report, timeline):
     assert all(side == other for side in stopped for other in ran), report
 
 
+def audit_lead(report, timeline, lead):
+    """The lead's actions take effect, unless they'd stop a clock that another desk ran."""
+    for row in timeline:
+        if row[1] == lead and row[2].startswith("priority"):
+            assert row[2] == f"priority {row[4]}", report
+        if row[1] == lead and row[2] in TARGETS:
+            assert row[3] == TARGETS[row[2]], report
+
+    for row in rows(report, "Overruled"):
+        if row[1] == lead:
+            assert row[2] in ("pause", "resolve") and row[3].startswith("hadn't seen"), report
+
+
 def audit_waits(report, timeline, end):
     """Checks who answered each printed wait, and works out its length and its verdict."""
     waits = rows(report, "Waits")
@@ -135,34 +149,42 @@ for newest in range(TICKETS):
         expected[number].append((now, desk, action.replace(" {}", "")))
 script.append(f"{end:{FORMAT}} end")
 
-output = subprocess.run([os.environ["PROGRAM"]], input=DECLARATIONS + "\n".join(script),
-                        stdout=subprocess.PIPE, text=True, check=True).stdout
-reports = output.split("\n\n")[:-1]
-assert len(reports) == TICKETS
-for number, report in enumerate(reports):
-    timeline, refused = rows(report, "Timeline"), rows(report, "Refused")
 
-    # Each action of the script is printed once, and no reply is refused.
-    printed = [(time_of(row), row[1], row[2].replace(" (overruled)", "")) for row in timeline + refused]
-    assert sorted(printed) == sorted(expected[number]), report
-    assert all(row[2] != "reply" for row in refused), report
+def audit_run(lead):
+    declarations = DECLARATIONS + (f"lead {lead}\n" if lead else "")
+    output = subprocess.run([os.environ["PROGRAM"]], input=declarations + "\n".join(script),
+                            stdout=subprocess.PIPE, text=True, check=True).stdout
+    reports = output.split("\n\n")[:-1]
+    assert len(reports) == TICKETS
+    for number, report in enumerate(reports):
+        timeline, refused = rows(report, "Timeline"), rows(report, "Refused")
 
-    # Each working minute of the ticket's life is counted once.
-    life_end = end
-    for row in reversed(timeline):
-        if row[3] != "resolved":
-            break
-        life_end = time_of(row)
-    running, paused = map(int, re.search(r"(\d+) running, (\d+) paused", report).groups())
-    assert running + paused == worked_before(life_end) - worked_before(time_of(timeline[0])), report
+        # Each action of the script is printed once, and no reply is refused.
+        printed = [(time_of(row), row[1], row[2].replace(" (overruled)", "")) for row in timeline + refused]
+        assert sorted(printed) == sorted(expected[number]), report
+        assert all(row[2] != "reply" for row in refused), report
 
-    assert report.startswith(f"Ticket {number}: {timeline[-1][3]}, {timeline[-1][4]}\n"), report
-    audit_clock(report, timeline, life_end)
-    audit_overrulings(report, timeline)
-    audit_waits(report, timeline, end)
+        # Each working minute of the ticket's life is counted once.
+        life_end = end
+        for row in reversed(timeline):
+            if row[3] != "resolved":
+                break
+            life_end = time_of(row)
+        running, paused = map(int, re.search(r"(\d+) running, (\d+) paused", report).groups())
+        assert running + paused == worked_before(life_end) - worked_before(time_of(timeline[0])), report
 
-assert f"{TICKETS:,} tickets, {output.count('Deadline: MISSED'):,} missed deadlines." in output
-waits = [wait for report in reports for wait in rows(report, "Waits")]
-missed = sum(wait[5].startswith("MISSED") for wait in waits)
-unanswered = sum(wait[4] == "unanswered" for wait in waits)
-assert f"\n{len(waits):,} waits, {missed:,} missed, {unanswered:,} unanswered.\nNetwork" in output
+        assert report.startswith(f"Ticket {number}: {timeline[-1][3]}, {timeline[-1][4]}\n"), report
+        audit_clock(report, timeline, life_end)
+        audit_overrulings(report, timeline)
+        audit_lead(report, timeline, lead)
+        audit_waits(report, timeline, end)
+
+    assert f"{TICKETS:,} tickets, {output.count('Deadline: MISSED'):,} missed deadlines." in output
+    waits = [wait for report in reports for wait in rows(report, "Waits")]
+    missed = sum(wait[5].startswith("MISSED") for wait in waits)
+    unanswered = sum(wait[4] == "unanswered" for wait in waits)
+    assert f"\n{len(waits):,} waits, {missed:,} missed, {unanswered:,} unanswered.\nNetwork" in output
+
+
+for lead in [None, "d0", "d3"]:
+    audit_run(lead)
