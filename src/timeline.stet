@@ -38,6 +38,9 @@ pub fn merge(workflow: Workflow, calendar: Calendar, history: History, now: Minu
   // A choice of priority stands if its desk had seen all that came before it.
   claim if result is some(merged) { keeps_informed_choices(merged.steps) }
 
+  // The lead desk gets the priority that it chose, and the state too unless that's in dispute.
+  claim if result is some(merged) { lets_lead_prevail(workflow, merged.steps) }
+
   // The missed deadline is the first late minute of its life.
   claim if result is some(merged) {
     is_first_late(
@@ -245,6 +248,18 @@ spec fn keeps_informed_choices(steps: [Step]) -> Bool {
   }
 }
 
+spec fn lets_lead_prevail(workflow: Workflow, steps: [Step]) -> Bool {
+  every step in steps {
+    if workflow.lead == step.event.desk and not is_disputed(steps, step.event) {
+      step.overruling is none and match step.event.action {
+        :open(chosen) | :prioritize(chosen) => step.priority == chosen
+        :move(move) => step.state == move.to
+        :reply | :answer => true
+      }
+    }
+  }
+}
+
 spec fn has_only_unopposed_stops(events: [Event], steps: [Step]) -> Bool {
   every i, step in steps {
     if step.state.mode != :running {
@@ -324,4 +339,5 @@ proof fn rulings_keep_the_rules(workflow: Workflow, history: History, steps: [St
   claim hides_no_reply(steps)
   claim runs_through_disagreement(steps)
   claim keeps_informed_choices(steps)
+  claim lets_lead_prevail(workflow, steps)
 }
