@@ -35,6 +35,7 @@ Declarations come first, then a script in time order. `desks`, `hours`, `priorit
 last line are required.
 
     desks north south
+    lead north                             # the desk whose decisions prevail; none by default
     zone Europe/London                     # UTC by default
     hours mon-fri 09:00-12:30 13:30-17:00  # a day may close at 24:00
     holiday 2027-01-12
@@ -74,16 +75,43 @@ overruled move can overrule a pause, and an outranked priority returns if its ri
 
 - A pause or a resolution is overruled by a concurrent reply, or a concurrent move to a running state.
 - A move is also overruled if the workflow doesn't allow it from the merged state, unless it restarts
-  a stopped clock.
+  a stopped clock or was made at the lead desk.
 - A reply is never refused or overruled. It restarts a stopped clock, and so reopens a resolved ticket.
 - An answer is allowed in any state. It changes no state, overrules nothing and is never overruled.
-- A priority replaces those that its desk had seen. Of concurrent ones, the shortest promise of a
-  resolution wins.
+- A priority replaces those that its desk had seen. Of concurrent ones, the lead desk's wins, or
+  else the shortest promise of a resolution.
 - A deadline is missed in the first minute that leaves an unresolved ticket charged more than its
   priority then promises.
 
 NOTES.md has the finer points. A desk's rules are in src/node.stet, src/replica.stet and
 src/timeline.stet, and do no input or output.
+
+## The lead desk
+
+`lead north` names the desk whose decisions prevail. It's optional, comes once and after `desks`, and
+names one declared desk. In `tmp/main examples/lead.txt`, south is cut off, and the workflow can't
+resolve a ticket that's on hold:
+
+    Ticket T-1: done, low
+      Timeline
+        Mon 2027-01-11 09:00  north  open normal                  active  normal  running 20 min
+        Mon 2027-01-11 09:20  north  priority low                 active  low     running 10 min
+        Mon 2027-01-11 09:30  south  priority urgent (overruled)  active  low     running 10 min
+        Mon 2027-01-11 09:40  south  hold                         vendor  low     paused 20 min
+        Mon 2027-01-11 10:00  north  resolve                      done    low
+      Overruled
+        Mon 2027-01-11 09:30  south  priority urgent  outranked by 'priority low' at north, Mon 2027-01-11 09:20
+
+- The lead's move takes the ticket to its target, even if the workflow doesn't allow that from the
+  merged state. An earlier action keeps its effect until then, and other desks' later moves are judged
+  from the state that the lead left. The lead still refuses what its own view doesn't allow.
+- **The lead's pause or resolution is still overruled by a concurrent reply, or a concurrent move to a
+  running state.** No desk can hide a customer's reply, or stop a clock that another desk ran.
+- The lead's priority is never overruled, whatever it promises. A concurrent one that was chosen
+  earlier holds until then, and keeps any miss that it caused. A different one that's chosen later is
+  outranked.
+- Any desk that has seen the lead's priority can replace it. The choices that remain then compete by
+  their promises.
 
 ## Waits for an answer
 
@@ -119,8 +147,11 @@ Proved of the timeline that the report is given (`timeline.merge`), for any hist
 - A pause or a resolution is overruled if a concurrent action runs the clock, and the action that's
   blamed is such a one. Only a move that stands can stop the clock.
 - Each event has one step, whose state, priority and overruling are those that the rules above give.
-  Of concurrent priorities with equal promises, the earlier wins. A choice of priority that saw all
-  that came before it stands.
+  Of concurrent priorities with equal promises, and none the lead's, the earlier wins. A choice of
+  priority that saw all that came before it stands.
+- A priority chosen at the lead desk is never overruled, and is the ticket's at that step. A move there
+  stands and reaches its target, unless it's a pause or a resolution and a concurrent action runs the
+  clock.
 - The missed deadline is the first late minute, and there's none only if no minute was late.
 
 Proved of the waits that the report is given (`waits.measure`), for any timeline:
@@ -150,15 +181,16 @@ Proved of one desk (`Replica`, `Node` and `History`):
 Checked on every run, with a panic if it's false:
 - Another desk's event goes after all that it saw, and ties with none. This is checked as each one is
   accepted, and the proofs about concurrent actions rely on it.
-- Each desk works out each timeline itself, and they're all the same. The waits are worked out once,
-  from that timeline, so they're the same for every desk too.
+- Each desk works out each timeline itself, and they're all the same, whichever desk leads. The waits
+  are worked out once, from that timeline, so they're the same for every desk too.
 
 Only tested:
 - That every desk ends up with each action once, despite faults. No proof covers the simulated network,
   or the openings and replies that wait at a crashed desk.
 - The order of concurrent actions within a minute.
 - Reading scenarios, giving `merge` and `measure` the right arguments, and printing their results.
-  test/large.py works out the minutes, deadlines and missed waits of 5,000 printed tickets again.
+  test/large.py works out the minutes, deadlines and missed waits of 5,000 printed tickets again,
+  with and without a lead.
 
 ## Speed
 
