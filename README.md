@@ -110,8 +110,8 @@ resolve a ticket that's on hold:
 - The lead's priority is never overruled, whatever it promises. A concurrent one that was chosen
   earlier holds until then, and keeps any miss that it caused. A different one that's chosen later is
   outranked.
-- Any desk that has seen the lead's priority can replace it. The choices that remain then compete by
-  their promises.
+- Any desk that has seen the lead's priority can replace it. If another desk does, the choices that
+  remain compete by their promises.
 
 ## Waits for an answer
 
