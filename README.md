@@ -137,32 +137,34 @@ report's last lines count the waits, apart from the deadlines: `4 waits, 1 misse
 
 ## What's proved, and what's tested
 
-The proofs cover every input, but only calls that return. That nothing panics or hangs is only tested.
+The proofs cover the parts below, each by itself, and not the whole command. That nothing panics or
+hangs is only tested. An *event* is an action that a desk has recorded, and a ticket's *history* is its
+events in order.
 
-Proved of the timeline that the report is given (`timeline.merge`), for any history:
+Proved of a ticket's timeline (`timeline.merge`), for any history:
 - Each working minute of a ticket's life is counted once: as running if the clock ran in it, and
-  otherwise as paused. A life lasts from its first event to the resolution that lasts, or else to the
-  end. Each step has the working minutes of that life until the next step.
-- A ticket only ends up resolved by a resolution that stands, and had seen every reply in the history.
-- A pause or a resolution is overruled if a concurrent action runs the clock, and the action that's
-  blamed is such a one. Only a move that stands can stop the clock.
-- Each event has one step, whose state, priority and overruling are those that the rules above give.
-  Of concurrent priorities with equal promises, and none the lead's, the earlier wins. A choice of
-  priority that saw all that came before it stands.
-- A priority chosen at the lead desk is never overruled, and is the ticket's at that step. A move there
-  stands and reaches its target, unless it's a pause or a resolution and a concurrent action runs the
-  clock.
-- The missed deadline is the first late minute, and there's none only if no minute was late.
+  otherwise as paused. A life goes from the first event to the resolution that lasts, or else to the
+  scenario's end.
+- A ticket only ends up resolved by a resolution that isn't overruled, and had seen every reply.
+- A pause or a resolution is overruled by a concurrent reply, or a concurrent move to a running state,
+  and one of those is named as the reason. An overruled move never stops the clock.
+- Each event has one line, with the state, priority and overruling that the rules above give, and its
+  share of the working minutes. Of concurrent priorities with equal promises, and none the lead's, the
+  earlier wins. A priority isn't overruled if its desk had seen every earlier event.
+- A priority chosen at the lead desk is never overruled, and takes effect at once. A move there reaches
+  its target, unless it's a pause or a resolution that's overruled as above.
+- A deadline is missed in the first minute that leaves the unresolved ticket over its promise, and isn't
+  missed if there's no such minute.
 
-Proved of the waits that the report is given (`waits.measure`), for any timeline:
+Proved of a ticket's waits (`waits.measure`), for any timeline:
 - Each message belongs to exactly one wait. That ends at the first answer whose desk had seen the
   message, and is unanswered only if there's none. Waits begin at their first messages, in that order.
-- A wait's length is its working minutes. Its miss is its first late minute, with the priority then in
-  force, and there's none only if no minute was late.
+- A wait's length is its working minutes. It's missed in the first minute that leaves it longer than the
+  priority then in force allows, and isn't missed if there's no such minute.
 - A ticket that ends up resolved has no unanswered wait, so long as every move had seen its opening.
   That every move has is only tested.
 
-Proved of the calendar (`Office.calendar`):
+Proved of the calendar (`Office.calendar`), over the period that it's asked for:
 - A minute is a working one exactly if its local time is within the office's hours, and not on a
   holiday. The proof takes each minute's offset from UTC, and the library's dates, as given. Those are
   only tested, around six awkward changes of the clocks.
@@ -170,27 +172,31 @@ Proved of the calendar (`Office.calendar`):
 Proved of one desk (`Replica`, `Node` and `History`):
 - It takes an action exactly if its own view of the ticket allows it, so it never refuses a reply. It
   saves the action as one new event, which counts as seen just the events that the desk held.
-- No call loses an event, nor does restoring a node, and a repeated event changes nothing. A desk
-  learns only events that it's sent, and passes on only ones that it holds.
-- Its logs have no gap or repeat, and it holds all that its events saw. A ticket's history has exactly
-  that ticket's events from the logs, and a desk's own event goes after all that it saw.
+- It never loses an event that it holds, even when it restarts from what it saved, and a repeated event
+  changes nothing. It learns only events that it's sent, and passes on only ones that it holds.
+- If it holds an event, it holds every earlier one from the same desk, and all that the event had seen.
+  A ticket's history has each event that the desk holds for it, once. The desk's own event goes after
+  all that it saw.
 - Two desks that hold the same events have the same histories, whatever order those arrived in.
-- A move stands if it saw all the events before it, those allowed it, and each later event saw both it
-  and them. That whoever saw an event also saw all that it did is only tested.
+- An allowed move isn't overruled if it had seen every earlier event, and every later event had seen
+  both it and them. That seeing a move means seeing all that it had seen is only tested.
 
 Checked on every run, with a panic if it's false:
 - Another desk's event goes after all that it saw, and ties with none. This is checked as each one is
   accepted, and the proofs about concurrent actions rely on it.
-- Each desk works out each timeline itself, and they're all the same, whichever desk leads. The waits
-  are worked out once, from that timeline, so they're the same for every desk too.
+- At the end, each desk works out each timeline itself, and they're all the same, whichever desk leads.
+  The waits are worked out once, from that timeline, so they're the same for every desk too.
 
 Only tested:
-- That every desk ends up with each action once, despite faults. No proof covers the simulated network,
-  or the openings and replies that wait at a crashed desk.
+- That every action reaches every desk, despite faults. No proof says that a desk sends its news, or
+  takes in what a message brings. Nor does one cover the simulated network and crashes, or the openings
+  and replies that wait at a crashed desk. So "every reply" and "each message" above mean those that
+  reached the history.
 - The order of concurrent actions within a minute.
-- Reading scenarios, giving `merge` and `measure` the right arguments, and printing their results.
-  test/large.py works out the minutes, deadlines and missed waits of 5,000 printed tickets again,
-  with and without a lead.
+- Reading a scenario and its local times, and giving the proved parts the right workflow, lead and period.
+- Printing the report, which works out its local times, the minutes that are left, the priority that's
+  named beside a missed deadline, and the totals. test/large.py works out the minutes, deadlines and
+  missed waits of 5,000 printed tickets again, with and without a lead.
 
 ## Speed
 
