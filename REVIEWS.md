@@ -86,3 +86,83 @@ The worst is first. Each is as README.md or NOTES.md says. Cases 1 to 4 use thes
 
 6. **Quick restarts can take more memory than README.md's figure.** 10,000 openings in one minute, under
    `delay 1-5` and `crashes 20% for 0`, took 3.5 GB spread over three desks, and 8 GB over five.
+
+## 2027-01-07, a second look: the network, the zones and many desks (dd769f1)
+
+**Two bugs, neither in how actions are merged or minutes are counted.** One more case is for the owner.
+
+### What was tried
+- The network's timing, on thousands of random scenarios. News never arrived sooner than the delays, cuts
+  and crashes allow, and it reached every desk that could be reached before the final mending.
+- 3,000 scenarios with no lead, against the build from before `lead`: the same bytes, faults or not. On a
+  perfect network, neither the seed nor the other tickets changed a ticket's report.
+- All 598 zones, over five years from 2024 to 2100, against Python's reading of the same zone data.
+  Every count of working minutes matched.
+- 40,000 copies of the examples with words or lines changed: no panic, and only exit codes 0 and 2.
+- Many desks together with many actions, on a network that's whole, split in two, a star, or very lossy.
+
+The inputs below use these declarations, after their own `desks` line.
+
+    hours mon-fri 09:00-17:00
+    priority normal 480
+    state active running
+    state waiting paused
+    state done resolved
+    move pause from active to waiting
+    move resolve from active waiting to done
+
+### Bugs
+1. **With many desks, a small scenario takes gigabytes, and a larger one minutes.**
+
+   *Input:* desks `d0` to `d99`, on a perfect network. Ticket n is opened, paused, replied to and resolved
+   at desk n mod 100, one ticket after another. The actions are 3 minutes apart from 2027-01-11 09:00,
+   and the end is 3 minutes after the last. To split the network, each of `d0` to `d49` first disconnects
+   from `d50` to `d99`, and never reconnects.
+
+   *Right answer:* the report, in seconds and in far less memory. README.md says that 100 desks take
+   23 MB, and that 220,000 actions take 2 seconds and 900 MB on five. It names three things that can take
+   much memory from a small scenario, and neither a split nor actions at many desks is among them.
+
+   *What it did:* it finished, but at this cost. The slowest took 226 seconds in another run.
+
+   | Desks | Actions | Network | File   | Time  | Memory  |
+   |-------|---------|---------|--------|-------|---------|
+   | 5     | 20,000  | whole   | 676 KB | 0.2 s | 0.1 GB  |
+   | 50    | 20,000  | whole   | 692 KB | 15 s  | 2.7 GB  |
+   | 100   | 20,000  | whole   | 694 KB | 95 s  | 8.6 GB  |
+   | 100   | 4,000   | whole   | 136 KB | 19 s  | 1.8 GB  |
+   | 100   | 4,000   | split   | 147 KB | 15 s  | 11.0 GB |
+
+2. **A no-break space before a comment on the `desks` line changes the report, with no warning.** Text
+   that's pasted from a web page often has them.
+
+   *Input:* `desks north south ␣# two offices`, where ␣ is U+00A0, and this script, dated 2027-01-11.
+
+       09:00 north open T normal
+       09:10 south disconnect north
+       09:20 south reply T
+       10:00 north resolve T
+       17:00 end
+
+   *Right answer:* what it prints with a plain space, since to anyone who reads the line the # stands
+   alone, which NOTES.md says begins a comment. North can't have seen the reply, so its resolution is
+   overruled, and T is `active` with 480 running minutes. Refusing the line would do too, as it does when
+   the no-break space follows the #.
+
+   *What it did:* it exited with 0, and T is `done` with 60 running minutes and nothing overruled, as if
+   there were more desks to carry the reply. `desks north south // two offices` does the same. The report
+   doesn't list the desks, so only the count of messages gives it away.
+
+### For the owner to decide
+1. **News can take four times the longest delay, though nothing is lost.** Use `desks north south` and
+   `delay 1-30`.
+
+       09:00 north open U normal
+       09:00 north open T normal
+       10:30 south resolve T
+       17:00 end
+
+   With the default seed, south's resolution is refused, as "the desk hadn't heard of the ticket", 90
+   minutes after the opening. That's so for 79 of the seeds 0 to 199, and for 16 if south waits until
+   11:00. Without the unrelated ticket U, no seed refuses it, even at 09:31. Neither README.md nor NOTES.md
+   says that news can be later than `delay`. Should it be?
