@@ -1,10 +1,7 @@
 # Notes
 
 ## Open questions about the spec
-- **Should the lead desk's pause or resolution beat a concurrent reply, or a concurrent move to a running
-  state?** Here it doesn't. The lead's moves are meant to prevail, but that would break rules 2 and 3, so
-  such a move is still overruled, and listed. A branch that escalates a ticket while it's cut off thus
-  still undoes the lead's resolution, and the lead has to resolve it again once it has heard.
+None.
 
 ## Rules that must always hold
 1. Every working minute of a ticket's life is counted exactly once, as running or paused.
@@ -38,6 +35,8 @@
   unless that's the lead desk's.
 - A move at the lead desk stands whatever the merged state is, unless rule 2 or 3 overrules it. That's so
   even if the state differs because the lead's own earlier move was overruled.
+- The lead's pause or resolution loses to a concurrent reply, and to any concurrent move to a running
+  state, even one that changed nothing. The lead has to make it again once it has heard.
 - Every desk's own view of a ticket lets the lead's actions prevail, as soon as it has heard of them.
 - An overruled action still counts against others. An overruled move to a running state overrules a
   concurrent pause or resolution. An outranked priority comes into force if its rival is taken back by a

@@ -49,6 +49,20 @@ test "an overruled move still overrules a pause" {
   expect timeline.steps[3].overruling == :kept_running(2)
 }
 
+test "a move that changed nothing still overrules the lead's pause or resolution" {
+  events = events_of([
+    (0, :open(low), [0, 0, 0]),
+    (0, each(pause, resolve), [1, 0, 0]),
+    (1, pause, [1, 0, 0]),
+    (1, resume, [1, 1, 0]),
+    (0, :reply, [2, 0, 0]),
+  ])
+
+  steps = timeline_of(events, 7, lead: 0)?.steps else panic("it's open")
+  expect steps[3].state == steps[2].state
+  expect steps[1].overruling == :kept_running(3)
+}
+
 test "resolved time before a reopening is paused" {
   timeline = after_opening([(0, resolve, [1, 0, 0]), (0, reopen, [2, 0, 0])])
   expect timeline.tally == Tally { running: 6, paused: 1 }
