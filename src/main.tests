@@ -698,3 +698,81 @@ test "the lead's resolution hides no reply, and its pause stops no clock that a 
     expect run_command("", input: input).stdout.starts_with(expected)
   })
 }
+
+const plain = """
+  hours mon-fri 09:00-17:00
+  priority low 960
+  priority normal 480
+  priority urgent 60
+  state active running
+  state waiting paused
+  state done resolved
+  move pause from active to waiting
+  move resume from waiting to active
+  move resolve from active waiting to done
+
+  """
+
+test "an unrelated opening doesn't make news later than the longest delay" with scenarios {
+  script = """
+    2027-01-11 09:00 north open U normal
+    2027-01-11 09:00 north open T normal
+    2027-01-11 09:30 south resolve T
+    2027-01-11 12:00 end
+    """
+
+  expected = """
+    Ticket U: active, normal
+      Timeline
+        Mon 2027-01-11 09:00  north  open normal  active  normal  running 180 min
+      Working minutes: 180 running, 0 paused
+      Deadline: 300 of 480 min left
+
+    Ticket T: done, normal
+      Timeline
+        Mon 2027-01-11 09:00  north  open normal  active  normal  running 30 min
+        Mon 2027-01-11 09:30  south  resolve      done    normal
+      Working minutes: 30 running, 0 paused
+      Deadline: met
+
+    2 tickets, 0 missed deadlines. Every desk agrees.
+    Network: 7 messages sent, 0 lost, 0 repeated; 0 crashes.
+
+    """
+
+  expect_report("desks north south\ndelay 1-30\n{plain}{script}", expected)
+}
+
+test "news from two desks reaches a third within the longest delay" with scenarios {
+  script = """
+    2027-01-11 09:00 north open U normal
+    2027-01-11 09:10 south open T normal
+    2027-01-11 09:40 east resume T
+    2027-01-11 12:00 end
+    """
+
+  expected = """
+    Ticket U: active, normal
+      Timeline
+        Mon 2027-01-11 09:00  north  open normal  active  normal  running 180 min
+      Working minutes: 180 running, 0 paused
+      Deadline: 300 of 480 min left
+
+    Ticket T: active, normal
+      Timeline
+        Mon 2027-01-11 09:10  south  open normal  active  normal  running 170 min
+      Refused
+        Mon 2027-01-11 09:40  east  resume  not allowed while the desk saw it as active
+      Working minutes: 170 running, 0 paused
+      Deadline: 310 of 480 min left
+
+    2 tickets, 0 missed deadlines. Every desk agrees.
+    Network: 16 messages sent, 0 lost, 0 repeated; 0 crashes.
+
+    """
+
+  input = "desks north south east\ndelay 1-30\n{plain}{script}"
+  with_tool(() => {
+    expect run_command("--seed 9", input: input) == CommandResult { stdout: expected }
+  })
+}
