@@ -287,3 +287,43 @@ test "once a script has mended its outages, the desks catch up without waiting f
   reply = events[events.size - 1]
   expect events[..events.size - 1].all(event => reply.saw(event))
 }
+
+type DeskCount = Int where 2 <= it <= 7
+
+test "if nothing is lost and no desk crashes, every desk has heard within the longest delay" (
+  lines: List<(Short, u8)>,
+  count: DeskCount,
+  delays: (Short, Short),
+  repeats: Percent,
+  seed: Int,
+) {
+  delay = MinuteRange { shortest: delays.0, longest: delays.0 + 3 * delays.1 }
+
+  // No desk refuses a reply, so each one shows what its desk had heard by then.
+  var script = List<Cue>(), now = 0
+  for (wait, pick) in lines.first_items(20) {
+    now += wait / 3
+    script.push(Cue { at: now, desk: Int(pick) % count, command: act(:reply) })
+    for desk in 0..count {
+      script.push(Cue { at: now + delay.longest, desk, command: act(:reply) })
+    }
+  }
+
+  script.sort_by(cue => cue.at)
+  scenario = Scenario {
+    desks: List.filled_by(count, desk => "d{desk}"),
+    office: Office {},
+    workflow: support,
+    faults: Faults { delay, repeats },
+    script,
+    end: now + delay.longest + 1,
+  }
+
+  outcome = run(scenario, seed)
+  events = outcome.replicas[0].events_on("T")
+  expect events.size == script.size
+  for position, event in events {
+    due = events[..position].filter(earlier => earlier.at + delay.longest <= event.at)
+    expect due.all(earlier => event.saw(earlier))
+  }
+}
