@@ -22,6 +22,7 @@ None.
 11. A wait is reported as missed exactly when it outlasted its promise: one of its minutes left it
     longer than the priority then in force allowed.
 12. A priority chosen at the lead desk is never overruled.
+13. Where nothing is lost and no desk crashes, news never takes longer than the longest delay.
 
 ## Other rules
 - Every action is dated by one shared clock, to the minute. A desk never dates an action before one
@@ -63,8 +64,10 @@ None.
   Any other action there is refused.
 - A desk keeps a reply to a ticket that it hasn't heard of yet, and refuses any move, priority or
   answer.
-- A crash loses the messages that come while the desk is down, and nothing that the desk had recorded.
-  A scripted crash lasts until a scripted restart, or the end.
+- A desk hasn't heard of an action until it has heard of all that the action had seen, on any ticket.
+  If delays vary, it keeps news that comes early until then. Otherwise the news has to be sent again.
+- A crash loses the messages that come while the desk is down, and any early news that it was keeping,
+  but nothing that it had recorded. A scripted crash lasts until a scripted restart, or the end.
 - A message is lost if its link is cut as it's sent or as it arrives, but survives a cut in between.
 - The count of messages leaves out polls that couldn't arrive, and includes the exchange after the end.
 - All desks share one set of office hours. A minute is a working one if the zone's clocks then show a

@@ -64,7 +64,9 @@ last line are required.
     2027-01-11 11:20 north answer T-1      # this desk writes to the customer
     2027-01-13 17:00 end
 
-At the end the clocks stop, every fault is mended, and the desks finish exchanging what they know.
+So long as no message has been lost and no desk has crashed, every desk has heard of an action once the
+longest delay has passed. At the end the clocks stop, every fault is mended, and the desks finish
+exchanging what they know.
 
 ## How actions are merged
 

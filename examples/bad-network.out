@@ -28,4 +28,4 @@ Ticket #42: active, urgent
   Deadline: MISSED at Fri 2027-01-15 14:00 (urgent allows 90 min)
 
 2 tickets, 2 missed deadlines. Every desk agrees.
-Network: 172 messages sent, 39 lost, 36 repeated; 2 crashes.
+Network: 171 messages sent, 38 lost, 37 repeated; 2 crashes.

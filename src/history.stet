@@ -19,6 +19,11 @@ pub data Event {
   seen: Version,  // what its desk held when it was made
 }
 
+// Names an event by its desk and its number.
+pub data EventId { desk: Desk, number: Size }
+
+pub fn Event.id(self) -> EventId { EventId { desk: @desk, number: @number } }
+
 pub fn Event.is_in(self, version: Version) -> Bool {
   version.get(@desk) is some(count) and @number < count
 }

@@ -1,10 +1,11 @@
 // The rules that each desk follows to keep the others up to date. A node does no input or output:
 // each call returns the messages to send, and any of them may be lost, late or repeated.
 //
-// A new event goes straight to every peer. To mend what that misses, a node keeps polling each peer
-// until the peer says that it holds all that the node does, including other desks' events.
+// A new event goes straight to every peer, and waits there for any that it saw but overtook. To
+// mend what that misses, a node keeps polling each peer until the peer says that it holds all that
+// the node does, including other desks' events.
 import ./calendar { Minute }
-import ./history { Desk, Event, Version }
+import ./history { Desk, Event, EventId, Version }
 import ./replica { Replica, covers }
 import ./workflow { Action, Workflow }
 
@@ -21,15 +22,22 @@ spec fn Envelope.carries(self, event: Event) -> Bool {
 pub type Node {
   pub readonly replica: Replica,
   confirmed: List<Version>,  // what each peer has said that it holds. A crash loses this.
+
+  // Events that came ahead of one that they saw, listed under that one. A crash loses these too.
+  early: Map<EventId, List<Event>> = Map(),
 }
   // No message makes a desk lose an event.
   claim every method { @replica.holds_all_of(old @replica) }
+
+spec fn Node.has_received(self, event: Event) -> Bool {
+  @replica.holds(event) or any _, waiting in @early { waiting.has(event) }
+}
 
 pub fn Node.new(desk: Desk, desk_count: Size) -> Node { Node.restore(Replica(desk, desk_count)) }
 
 // Starts a node from what it had saved.
 pub fn Node.restore(take replica: Replica) -> Node {
-  claim identical(result.replica, old replica)
+  claim identical(result.replica, old replica) and result.early.is_empty()
 
   desk_count = replica.version().size
   Node { replica, confirmed: List.filled(desk_count, List.filled(desk_count, 0)) }
@@ -57,11 +65,12 @@ pub fn Node.act(
   @peers().map(peer => @envelope(peer, :events([event])))
 }
 
-// Returns the answer, if there is one.
-pub fn Node.receive(edit self, envelope: Envelope) -> Envelope? {
-  // It learns only the events in the message, and passes on only ones that it holds.
+// Returns the answer, if there is one. Where messages can't overtake each other, an early event
+// isn't kept, since what it's missing isn't on its way.
+pub fn Node.receive(edit self, envelope: Envelope, can_overtake: Bool = true) -> Envelope? {
+  // It learns only the events in its messages, and passes on only ones that it holds.
   claim every event: Event {
-    if @replica.holds(event) { (old @replica).holds(event) or envelope.carries(event) }
+    if @has_received(event) { (old self).has_received(event) or envelope.carries(event) }
   }
 
   claim every event: Event {
@@ -78,8 +87,32 @@ pub fn Node.receive(edit self, envelope: Envelope) -> Envelope? {
       if missing.is_empty() { none } else { @envelope(peer, :events(missing)) }
     }
     :events(events) => {
-      for event in events { @replica.accept(event) }
+      for event in events { @take_in(event, can_overtake) }
       none
+    }
+  }
+}
+
+// Stores an event, and then any that were waiting for it. An early one waits in its turn.
+fn Node.take_in(edit self, event: Event, can_overtake: Bool) {
+  claim every other: Event {
+    if @has_received(other) { (old self).has_received(other) or other == event }
+  }
+
+  if @replica.has(event.id()) { return }
+  var offered: List<Event> = [event]
+  while offered.pop() is some(next) {
+    invariant every other: Event {
+      if @has_received(other) or offered.has(other) {
+        (old self).has_received(other) or other == event
+      }
+    }
+
+    if @replica.first_missing(next.seen) is some(awaited) {
+      if can_overtake { @early.get_or_insert(awaited, []).push(next) }
+    } else {
+      @replica.accept(next)
+      if @early.swap_remove(next.id()) is some(freed) { offered += freed }
     }
   }
 }

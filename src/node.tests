@@ -56,7 +56,7 @@ fn Desks.settle(edit self) {
     while @pick(0) is some(envelope) { @deliver(envelope) }
   }
 
-  expect @nodes.all(node => node.polls().is_empty())
+  expect @nodes.all(node => node.polls().is_empty() and node.early.is_empty())
 }
 
 fn play(happenings: [Happening], lead: Desk? = none) -> Desks {
@@ -93,6 +93,24 @@ test "a desk catches up through a third one" {
   desks.in_flight = desks.nodes[1].polls().filter(poll => poll.to == 2)
   while desks.pick(0) is some(envelope) { desks.deliver(envelope) }
   expect desks.events(2, "T").size == 1
+}
+
+test "early events are stored as soon as all that they saw has come, unless the desk crashes" {
+  var desks = Desks {}
+  for desk in [0, 1, 0] {
+    desks.act(desk, "T", :reply)
+    desks.deliver(desks.in_flight.last_where(envelope => envelope.to != 2) else panic("it's sent"))
+  }
+
+  [first, second, third] = desks.in_flight.filter(envelope => envelope.to == 2) else panic("three")
+  for envelope in [third, second, third] { desks.deliver(envelope) }
+  expect desks.events(2, "T").is_empty()
+
+  crashes = each(false, true)
+  if crashes { desks.nodes[2] = Node.restore(desks.nodes[2].replica) }
+  desks.deliver(first)
+  expect desks.events(2, "T") == desks.events(0, "T")[..if crashes { 1 } else { 3 }]
+  expect desks.nodes[2].early.is_empty()
 }
 
 test "a late answer to a poll doesn't make a desk send its events again" {

@@ -1,6 +1,8 @@
 // One desk's copy of every ticket's history. This is all that a desk saves, so it survives a crash.
 import ./calendar { Minute }
-import ./history { Desk, Event, History, Version, is_placed_rightly, same_events_make_same_history }
+import ./history {
+  Desk, Event, EventId, History, Version, is_placed_rightly, same_events_make_same_history,
+}
 import ./states
 import ./workflow { Action, State, Workflow }
 
@@ -99,6 +101,17 @@ pub fn Replica.new(desk: Desk, desk_count: Size) -> Replica {
 
 pub fn Replica.version(self) -> Version { @logs.map(log => log.size) }
 
+pub fn Replica.has(self, id: EventId) -> Bool { id.number < @logs[id.desk].size }
+
+// Names an event that this desk lacks and someone with `version` holds, if there is one.
+pub fn Replica.first_missing(self, version: Version) -> EventId? {
+  for desk, count in version {
+    if count > @logs[desk].size { return EventId { desk, number: count - 1 } }
+  }
+
+  none
+}
+
 pub fn Replica.events_on(self, ticket: Str) -> [Event] {
   claim every event: Event {
     result.has(event) == (@holds(event) and event.ticket == ticket)
@@ -155,8 +168,7 @@ fn refusal(workflow: Workflow, known: [Event], action: Action) -> Refusal? {
   }
 }
 
-// Stores another desk's event, unless it's a repeat or came ahead of one that it saw. An early one
-// is dropped, and its sender offers it again later.
+// Stores another desk's event, unless it's a repeat or came ahead of one that it saw.
 pub fn Replica.accept(edit self, event: Event) {
   claim if old @is_next(event) {
     @logs[event.desk] == old @logs[event.desk] + [event] and @has_gained(old self, event)

@@ -199,7 +199,8 @@ fn World.deliver(edit self, envelope: Envelope) {
     return
   }
 
-  if @sites[envelope.to].node.receive(envelope) is some(answer) { @send(answer) }
+  can_overtake = @faults.delay.shortest < @faults.delay.longest
+  if @sites[envelope.to].node.receive(envelope, can_overtake) is some(answer) { @send(answer) }
   if envelope.message is :events(_) { @set_timer(envelope.to) }
 }
 

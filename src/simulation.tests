@@ -57,6 +57,20 @@ test "news goes around a cut link, through a third desk" {
   expect play(script + [(30, 2, act(resolve))]).story() == "0 active, 20 active, 30 resolved"
 }
 
+test "where delays don't vary, a desk doesn't keep news that came ahead of what was lost" {
+  outcome = play([
+    (10, 0, :disconnect([2])),
+    (10, 0, act(:reply)),
+    (10, 1, :disconnect([0])),
+    (10, 1, act(:reply)),
+    (10, 1, :disconnect([2])),
+    (10, 0, :reconnect([2])),
+    (20, 2, act(resolve)),
+  ])
+
+  expect outcome.story() == "0 active, 10 active, 10 active, 20 active"
+}
+
 test "a restarted desk catches up at once" {
   script: List<(Minute, Desk, Command)> = [(1, 1, :crash), (2, 0, act(:reply))]
   expect play(script + [(900, 1, :restart), (900, 1, act(resolve))]).story()
