@@ -776,3 +776,81 @@ test "news from two desks reaches a third within the longest delay" with scenari
     expect run_command("--seed 9", input: input) == CommandResult { stdout: expected }
   })
 }
+
+test "agreeing with the lead doesn't undo its priority" with scenarios {
+  script = """
+    2027-01-11 09:00 north open T normal
+    2027-01-11 09:10 south disconnect
+    2027-01-11 09:20 north priority T low
+    2027-01-11 09:30 south priority T urgent
+    2027-01-11 11:00 east priority T low
+    2027-01-11 17:00 end
+    """
+
+  expected = """
+    Ticket T: active, low
+      Timeline
+        Mon 2027-01-11 09:00  north  open normal                  active  normal  running 20 min
+        Mon 2027-01-11 09:20  north  priority low                 active  low     running 10 min
+        Mon 2027-01-11 09:30  south  priority urgent (overruled)  active  low     running 90 min
+        Mon 2027-01-11 11:00  east   priority low                 active  low     running 360 min
+      Overruled
+        Mon 2027-01-11 09:30  south  priority urgent  outranked by 'priority low' at north, Mon 2027-01-11 09:20
+      Working minutes: 480 running, 0 paused
+      Deadline: 480 of 960 min left
+
+    1 ticket, 0 missed deadlines. Every desk agrees.
+    Network: 52 messages sent, 4 lost, 0 repeated; 0 crashes.
+
+    """
+
+  expect_report("desks north south east\nlead north\n{plain}{script}", expected)
+}
+
+test "a different priority replaces the lead's, and going back doesn't restore it" with scenarios {
+  script = """
+    2027-01-11 09:00 north open T normal
+    2027-01-11 09:00 north open U normal
+    2027-01-11 09:10 south disconnect
+    2027-01-11 09:20 north priority T low
+    2027-01-11 09:20 north priority U low
+    2027-01-11 09:30 east priority T low
+    2027-01-11 09:30 east priority U normal
+    2027-01-11 09:35 east priority U low
+    2027-01-11 09:40 south priority T urgent
+    2027-01-11 09:40 south priority U urgent
+    2027-01-11 10:30 south reconnect
+    2027-01-11 11:00 south priority T normal
+    2027-01-11 12:00 end
+    """
+
+  expected = """
+    Ticket T: active, normal
+      Timeline
+        Mon 2027-01-11 09:00  north  open normal                  active  normal  running 20 min
+        Mon 2027-01-11 09:20  north  priority low                 active  low     running 10 min
+        Mon 2027-01-11 09:30  east   priority low                 active  low     running 10 min
+        Mon 2027-01-11 09:40  south  priority urgent (overruled)  active  low     running 80 min
+        Mon 2027-01-11 11:00  south  priority normal              active  normal  running 60 min
+      Overruled
+        Mon 2027-01-11 09:40  south  priority urgent  outranked by 'priority low' at north, Mon 2027-01-11 09:20
+      Working minutes: 180 running, 0 paused
+      Deadline: 300 of 480 min left
+
+    Ticket U: active, urgent
+      Timeline
+        Mon 2027-01-11 09:00  north  open normal      active  normal  running 20 min
+        Mon 2027-01-11 09:20  north  priority low     active  low     running 10 min
+        Mon 2027-01-11 09:30  east   priority normal  active  normal  running 5 min
+        Mon 2027-01-11 09:35  east   priority low     active  low     running 5 min
+        Mon 2027-01-11 09:40  south  priority urgent  active  urgent  running 140 min
+      Working minutes: 180 running, 0 paused
+      Deadline: MISSED at Mon 2027-01-11 10:00 (urgent allows 60 min)
+
+    2 tickets, 1 missed deadline. Every desk agrees.
+    Network: 80 messages sent, 9 lost, 0 repeated; 0 crashes.
+
+    """
+
+  expect_report("desks north south east\nlead north\n{plain}{script}", expected)
+}
