@@ -41,6 +41,9 @@ pub fn merge(workflow: Workflow, calendar: Calendar, history: History, now: Minu
   // The lead desk gets the priority that it chose, and the state too unless that's in dispute.
   claim if result is some(merged) { lets_lead_prevail(workflow, merged.steps) }
 
+  // The lead's priority lasts for as long as nobody who has seen it asks for a different one.
+  claim if result is some(merged) { keeps_leads_priority(workflow, merged.steps) }
+
   // The missed deadline is the first late minute of its life.
   claim if result is some(merged) {
     is_first_late(
@@ -260,6 +263,29 @@ spec fn lets_lead_prevail(workflow: Workflow, steps: [Step]) -> Bool {
   }
 }
 
+// A later choice of the lead's own takes over from its first, and so starts a stretch of its own.
+spec fn keeps_leads_priority(workflow: Workflow, steps: [Step]) -> Bool {
+  every now, step in steps {
+    every since in 0..now + 1 {
+      choice = steps[since].event
+      is_left_alone = every i in since + 1..now + 1 { not takes_over(steps[i].event, choice) }
+
+      if workflow.lead == choice.desk and chooses(choice) and is_left_alone {
+        names(choice, step.priority)
+      }
+    }
+  }
+}
+
+spec fn takes_over(event: Event, choice: Event) -> Bool {
+  event.action is :open(wanted) | :prioritize(wanted)
+    and (event.desk == choice.desk or (event.saw(choice) and not names(choice, wanted)))
+}
+
+spec fn names(event: Event, priority: Priority) -> Bool {
+  event.action is :open(chosen) | :prioritize(chosen) and chosen == priority
+}
+
 spec fn has_only_unopposed_stops(events: [Event], steps: [Step]) -> Bool {
   every i, step in steps {
     if step.state.mode != :running {
@@ -340,4 +366,5 @@ proof fn rulings_keep_the_rules(workflow: Workflow, history: History, steps: [St
   claim runs_through_disagreement(steps)
   claim keeps_informed_choices(steps)
   claim lets_lead_prevail(workflow, steps)
+  claim keeps_leads_priority(workflow, steps)
 }
