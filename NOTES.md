@@ -23,6 +23,7 @@ None.
     longer than the priority then in force allowed.
 12. A priority chosen at the lead desk is never overruled.
 13. Where nothing is lost and no desk crashes, news never takes longer than the longest delay.
+14. Repeating the lead's priority while it's in force never changes a ticket's priority.
 
 ## Other rules
 - Every action is dated by one shared clock, to the minute. A desk never dates an action before one

@@ -80,8 +80,8 @@ overruled move can overrule a pause, and an outranked priority returns if its ri
   a stopped clock or was made at the lead desk.
 - A reply is never refused or overruled. It restarts a stopped clock, and so reopens a resolved ticket.
 - An answer is allowed in any state. It changes no state, overrules nothing and is never overruled.
-- A priority replaces those that its desk had seen. Of concurrent ones, the lead desk's wins, or
-  else the shortest promise of a resolution.
+- A priority replaces those that its desk had seen, except a choice of the lead desk's that it agrees
+  with. Of those that are left, the lead's wins, or else the shortest promise of a resolution.
 - A deadline is missed in the first minute that leaves an unresolved ticket charged more than its
   priority then promises.
 
@@ -112,8 +112,11 @@ resolve a ticket that's on hold:
 - The lead's priority is never overruled, whatever it promises. A concurrent one that was chosen
   earlier holds until then, and keeps any miss that it caused. A different one that's chosen later is
   outranked.
-- Any desk that has seen the lead's priority can replace it. If another desk does, the choices that
-  remain compete by their promises.
+- Any desk that has seen the lead's priority can replace it with a different one. If another desk does,
+  the choices that remain compete by their promises, and choosing the lead's priority again doesn't bring
+  the lead's choice back.
+- Another desk that chooses the same priority as the lead leaves the lead's choice in place. It still
+  replaces the others that it had seen, and counts as a choice of its own.
 
 ## Waits for an answer
 
@@ -155,6 +158,8 @@ Proved of a ticket's timeline (`timeline.merge`), for any history:
   earlier wins. A priority isn't overruled if its desk had seen every earlier event.
 - A priority chosen at the lead desk is never overruled, and takes effect at once. A move there reaches
   its target, unless it's a pause or a resolution that's overruled as above.
+- The lead's priority stays in force until the lead chooses again, or a desk that has seen it chooses a
+  different one. So repeating it while it's in force doesn't change the ticket's priority.
 - A deadline is missed in the first minute that leaves the unresolved ticket over its promise, and isn't
   missed if there's no such minute.
 

@@ -1,9 +1,9 @@
 // Decides which priority is in force after each event of a history.
 //
-// A choice of priority replaces the ones that its desk had seen. Of those that are left, which are
-// concurrent, the lead desk's is in force. If it has none, that's the one with the shortest
-// promise, or the earliest of several. So a desk can take back its own mistake, but only the lead
-// can undo a raise that it never heard of.
+// A choice of priority replaces the ones that its desk had seen, except that agreeing with the lead
+// desk leaves the lead's choice in place. Of those that are left, the lead's is in force. If it has
+// none, that's the one with the shortest promise, or the earliest of several. So a desk can take
+// back its own mistake, but only the lead can undo a raise that it never heard of.
 import ./history { Desk, Event }
 
 // For each event, returns the position of the event whose priority is then in force. That's none
@@ -11,18 +11,23 @@ import ./history { Desk, Event }
 pub fn choices_in_force(events: [Event], lead: Desk?) -> List<Size?> {
   claim result.size == events.size
   claim every now in 0..events.size { is_in_force(events, lead, now, result[now]) }
+  claim every now in 0..events.size {
+    if result[now] is none {
+      every i in 0..now + 1 { not chooses(events[i]) }
+    }
+  }
 
   var in_force = List<Size?>(), contenders = List<Choice>()
   for position, event in events {
     invariant every now in 0..position { is_in_force(events, lead, now, in_force[now]) }
     invariant every choice in contenders {
-      is_contender(events, position - 1, choice.position)
+      is_contender(events, lead, position - 1, choice.position)
         and choice.promise == promise_of(events[choice.position])
         and choice.is_by_lead == (lead == events[choice.position].desk)
     }
 
     invariant every other in 0..position {
-      if is_contender(events, position - 1, other) {
+      if is_contender(events, lead, position - 1, other) {
         any choice in contenders { choice.position == other }
       }
     }
@@ -32,12 +37,14 @@ pub fn choices_in_force(events: [Event], lead: Desk?) -> List<Size?> {
     }
 
     if event.action.priority() is some(priority) {
-      contenders.retain(choice => not event.saw(events[choice.position]))
-      contenders.push(Choice {
-        position,
-        promise: priority.promise,
-        is_by_lead: event.desk == lead,
+      is_by_lead = event.desk == lead
+      contenders.retain(choice => {
+        earlier = events[choice.position]
+        not event.saw(earlier)
+          or (choice.is_by_lead and not is_by_lead and earlier.action.priority() == priority)
       })
+
+      contenders.push(Choice { position, promise: priority.promise, is_by_lead })
     }
 
     by_lead = contenders.last_where(choice => choice.is_by_lead)?.position
@@ -55,19 +62,27 @@ spec fn promise_of(event: Event) -> Int {
   if event.action is :open(priority) | :prioritize(priority) { priority.promise } else { 0 }
 }
 
+spec fn replaces(lead: Desk?, later: Event, earlier: Event) -> Bool {
+  agrees_with_lead = lead == earlier.desk
+    and lead != later.desk
+    and later.action is :open(wanted) | :prioritize(wanted)
+    and earlier.action is :open(chosen) | :prioritize(chosen)
+    and wanted == chosen
+  chooses(later) and later.saw(earlier) and not agrees_with_lead
+}
+
 // The event at `position` chose a priority, and no choice up to `now` has replaced it.
-spec fn is_contender(events: [Event], now: Int, position: Int) -> Bool {
+pub spec fn is_contender(events: [Event], lead: Desk?, now: Int, position: Int) -> Bool {
   0 <= position <= now < events.size
     and chooses(events[position])
-    and every later in position + 1..now + 1 {
-      not (chooses(events[later]) and events[later].saw(events[position]))
-    }
+    and every later in position + 1..now + 1 { not replaces(lead, events[later], events[position]) }
 }
 
 pub spec fn is_in_force(events: [Event], lead: Desk?, now: Int, choice: Size?) -> Bool {
-  position = choice else return every other in 0..now + 1 { not is_contender(events, now, other) }
-  is_contender(events, now, position) and every other in 0..now + 1 {
-    if is_contender(events, now, other) {
+  position = choice
+    else return every other in 0..now + 1 { not is_contender(events, lead, now, other) }
+  is_contender(events, lead, now, position) and every other in 0..now + 1 {
+    if is_contender(events, lead, now, other) {
       if lead == events[other].desk {
         lead == events[position].desk and other <= position
       } else {

@@ -72,3 +72,24 @@ test "a priority that lost to the lead's returns if another desk replaces that w
   expect outcome(lines + [(1, :prioritize(vip), [2, 0, 1])], lead: 0) == "urgent low vip"
   expect outcome(lines + [(0, :prioritize(vip), [2, 0, 0])], lead: 0) == "urgent low vip"
 }
+
+test "agreeing with the lead keeps its choice in force, but an equal promise isn't agreement" {
+  lines: List<(Desk, Action, [Size; 3])> = [
+    (0, :prioritize(high), [1, 0, 0]),
+    (2, :prioritize(urgent), [1, 0, 0]),
+  ]
+  expect outcome(lines + [(1, :prioritize(high), [2, 0, 0])], lead: 0) == "high high high"
+  expect outcome(lines + [(1, :prioritize(vip), [2, 0, 0])], lead: 0) == "high high urgent"
+}
+
+test "a choice that agrees with the lead replaces the others that it saw, and competes later" {
+  expect outcome(
+    [
+      (0, :prioritize(high), [1, 0, 0]),
+      (1, :prioritize(urgent), [1, 0, 0]),
+      (1, :prioritize(high), [2, 1, 0]),
+      (2, :prioritize(low), [2, 0, 0]),
+    ],
+    lead: 0,
+  ) == "high high high high"
+}

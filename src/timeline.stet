@@ -263,20 +263,25 @@ spec fn lets_lead_prevail(workflow: Workflow, steps: [Step]) -> Bool {
   }
 }
 
-// A later choice of the lead's own takes over from its first, and so starts a stretch of its own.
 spec fn keeps_leads_priority(workflow: Workflow, steps: [Step]) -> Bool {
-  every now, step in steps {
-    every since in 0..now + 1 {
-      choice = steps[since].event
-      is_left_alone = every i in since + 1..now + 1 { not takes_over(steps[i].event, choice) }
-
-      if workflow.lead == choice.desk and chooses(choice) and is_left_alone {
-        names(choice, step.priority)
-      }
-    }
+  every now in 0..steps.size {
+    every since in 0..now + 1 { lead_holds(workflow, steps, since, now) }
   }
 }
 
+// If the lead chose a priority at `since`, and nothing has taken over by `now`, it's still in
+// force.
+spec fn lead_holds(workflow: Workflow, steps: [Step], since: Int, now: Int) -> Bool {
+  choice = steps[since].event
+  is_left_alone = every i in since + 1..now + 1 { not takes_over(steps[i].event, choice) }
+  if workflow.lead == choice.desk and chooses(choice) and is_left_alone {
+    names(choice, steps[now].priority)
+  } else {
+    true
+  }
+}
+
+// A later choice of the lead's own takes over too, and is then kept in its turn.
 spec fn takes_over(event: Event, choice: Event) -> Bool {
   event.action is :open(wanted) | :prioritize(wanted)
     and (event.desk == choice.desk or (event.saw(choice) and not names(choice, wanted)))
@@ -366,5 +371,30 @@ proof fn rulings_keep_the_rules(workflow: Workflow, history: History, steps: [St
   claim runs_through_disagreement(steps)
   claim keeps_informed_choices(steps)
   claim lets_lead_prevail(workflow, steps)
-  claim keeps_leads_priority(workflow, steps)
+  claim keeps_leads_priority(workflow, steps) by {
+    prove every now in 0..steps.size {
+      every since in 0..now + 1 { lead_holds(workflow, steps, since, now) }
+    } by {
+      lead_keeps_priority(workflow, history.events, steps, since, now)
+    }
+  }
+}
+
+proof fn lead_keeps_priority(
+  workflow: Workflow,
+  events: [Event],
+  steps: [Step],
+  since: Int,
+  now: Int,
+) {
+  require 0 <= since <= now < steps.size and steps.size == events.size
+  require every i, step in steps { step.event == events[i] }
+  require has_right_priority(workflow, events, now, steps[now])
+  claim lead_holds(workflow, steps, since, now)
+
+  if workflow.lead == events[since].desk
+      and chooses(events[since])
+      and every i in since + 1..now + 1 { not takes_over(steps[i].event, events[since]) } {
+    prove priorities.is_contender(events, workflow.lead, now, since)
+  }
 }

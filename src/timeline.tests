@@ -110,8 +110,13 @@ fn model_priority(events: [Event], lead: Desk?) -> Priority {
   choices = events.filter(event => event.action is :open(_) | :prioritize(_))
   var best: Priority? = none
   for choice in choices {
-    if choices.any(other => knew(other, choice)) { continue }
     priority = choice.action.priority() else panic("it's a choice")
+    var rivals = choices.filter(other => knew(other, choice))
+    if choice.desk == lead {
+      rivals.retain(other => other.desk == lead or other.action.priority()?.name != priority.name)
+    }
+
+    if not rivals.is_empty() { continue }
     if choice.desk == lead { return priority }
     if priority.promise < (best?.promise else Int.max_value()) { best = priority }
   }
