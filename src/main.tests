@@ -854,3 +854,40 @@ test "a different priority replaces the lead's, and going back doesn't restore i
 
   expect_report("desks north south east\nlead north\n{plain}{script}", expected)
 }
+
+test "a no-break space is a space, before a comment or between words" with scenarios {
+  script = """
+    2027-01-11 09:00 north open T normal
+    2027-01-11 09:10 south disconnect north
+    2027-01-11 09:20 south\u{a0}reply T
+    2027-01-11 10:00 north resolve T
+    2027-01-11 17:00 end
+    """
+
+  expected = """
+    Ticket T: active, normal
+      Timeline
+        Mon 2027-01-11 09:00  north  open normal          active  normal  running 20 min
+        Mon 2027-01-11 09:20  south  reply                active  normal  running 40 min
+        Mon 2027-01-11 10:00  north  resolve (overruled)  active  normal  running 420 min
+      Overruled
+        Mon 2027-01-11 10:00  north  resolve  hadn't seen 'reply' at south, Mon 2027-01-11 09:20
+      Working minutes: 480 running, 0 paused
+      Deadline: 0 of 480 min left
+
+    1 ticket, 0 missed deadlines. Every desk agrees.
+    Network: 17 messages sent, 2 lost, 0 repeated; 0 crashes.
+
+    """
+
+  expect_report("desks north south \u{a0}# two offices\n{plain}{script}", expected)
+}
+
+test "a comment that begins with // isn't taken for more desks" with scenarios {
+  input = "desks north south // two offices\n{plain}2027-01-11 17:00 end\n"
+  message = "line 1: a desk's name can't begin with punctuation, and a comment begins with #"
+  with_tool(() => {
+    expect run_command("", input: input)
+      == CommandResult { exit_code: 2, stderr: "ticket-clocks: {message}\n" }
+  })
+}
