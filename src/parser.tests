@@ -74,6 +74,29 @@ test "no kind of line takes a comment with no space after its # for more of its 
   }
 }
 
+// These are all of Unicode's category Zs, apart from the plain space.
+const spaces = "\u{a0}\u{1680}\u{2000}\u{2001}\u{2002}\u{2003}\u{2004}\u{2005}\u{2006}\u{2007}"
+  + "\u{2008}\u{2009}\u{200a}\u{202f}\u{205f}\u{3000}"
+
+test "every space separator reads as a plain space, on every kind of line" {
+  text = each(whole[..], bad_network)
+  space = each(spaces.char_list())
+  for line in text.lines() {
+    expect Words(" {line} # a note".replace(" ", "{space}")) == Words(line)
+  }
+}
+
+test "no kind of line takes a comment in another style for more of its own words" {
+  lines = each(whole[..], bad_network).lines()
+  mark = each(`!"$%&'()*+,-./:;<=>?@[\]^_{|}~`.char_list() + ['`'])
+  comment = each("{mark} note", "{mark}{mark}note", "\u{200b}# note", "x# note")
+  for index, line in lines {
+    if line.is_blank() or line.contains("# ") { continue }
+    text = lines[..index + 1].join("\n") + " {comment}\n" + lines[index + 1..].join("\n")
+    expect parse(text) fails ParseError { line: index + 1, .. }
+  }
+}
+
 test "damaged input is read or refused, and never panics" (position: u16, new_byte: u8?) {
   var input = copy whole.bytes
   index = Int(position) % input.size
