@@ -76,5 +76,5 @@ None.
 - A script can't name a time that the clocks skip. One that they show twice means the first.
 - The report adds the zone's name to a repeated time, or its offset from UTC if both have the same name.
 - A script opens each ticket once, before any other line names it, and ends later than its last action.
-- A comment begins with a # that starts a line or stands alone, so `#41` can name a ticket.
-  A desk's name can't begin with #.
+- A ticket's name may contain #, as `#41` does. A zero-width space isn't a space, and a line or paragraph
+  separator is a mistake. ASCII punctuation means all 32 marks and symbols, `_` and `$` among them.

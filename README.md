@@ -64,6 +64,10 @@ last line are required.
     2027-01-11 11:20 north answer T-1      # this desk writes to the customer
     2027-01-13 17:00 end
 
+A comment begins with a # that starts a line or stands alone. A no-break space, or any other Unicode
+space separator, counts as a plain space. On the `desks` line, **every other word before the comment is a
+desk**. A name that contains #, or begins with ASCII punctuation as `//` does, is a mistake.
+
 So long as no message has been lost and no desk has crashed, every desk has heard of an action once the
 longest delay has passed. At the end the clocks stop, every fault is mended, and the desks finish
 exchanging what they know.

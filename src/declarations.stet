@@ -50,12 +50,7 @@ pub fn Declarations.read(edit self, edit words: Words) {
   match keyword {
     :desks => for name in words.parse_many<Text>("a desk's name", word => word) {
       if @desks.has(name) { fail declared_twice(name) }
-      if name == "end" { fail reserved(name) }
-      if name.starts_with("#") {
-        message = "a desk's name can't begin with #, and a comment needs a space after it"
-        fail Mistake { message }
-      }
-
+      check_desk_name(name)
       @desks.push(name)
     }
     :lead => @lead = words.parse("a declared desk", word => @desks.find(word))
@@ -164,6 +159,21 @@ fn Declarations.read_target(self, edit words: Words) -> State {
 
 fn Declarations.find_state(self, name: Str) -> State? {
   try @states.first_where(state => state.name == name)
+}
+
+// Any other word on the line is a desk, so this refuses those that look like the start of a
+// comment.
+fn check_desk_name(name: Str) {
+  if name == "end" { fail reserved(name) }
+  if name.contains("#") {
+    message = "a desk's name can't contain #, and a comment needs a space on each side of it"
+    fail Mistake { message }
+  }
+
+  if name[0] is '!'..='/' | ':'..='@' | '['..='`' | '{'..='~' {
+    message = "a desk's name can't begin with punctuation, and a comment begins with #"
+    fail Mistake { message }
+  }
 }
 
 // A range may run over the weekend, as sun-thu does.

@@ -34,6 +34,16 @@ test "a workflow is read" {
     == Move { name: "pause", from: ["new", "active"], to: State { name: "waiting", mode: :paused } }
 }
 
+test "a desk's name may have punctuation inside it, and begin with a digit or anything not ASCII" {
+  expect declare("desks 2nd\tst.ives-2 Zürich ¡hola 東京").desks
+    == ["2nd", "st.ives-2", "Zürich", "¡hola", "東京"]
+}
+
+test "a control character or a line separator isn't a space" {
+  expect mistake_in("desks a{each("\u{b}", "\u{85}", "\u{2028}", "\u{2029}")}b")
+    == "a word has a control character in it"
+}
+
 test "a reply leads to the first state by default" {
   declared =
     declare("desks a\nhours mon 09:00-17:00\npriority p 1\nstate s running\nstate t running")
@@ -92,8 +102,8 @@ test "a mistake is explained" {
   expect mistake_in("desks") == "expected a desk's name"
   expect mistake_in("desks a a") == "'a' is declared twice"
   expect mistake_in("desks end") == "'end' is a reserved word"
-  expect mistake_in("desks a b #two desks")
-    == "a desk's name can't begin with #, and a comment needs a space after it"
+  expect mistake_in(each("desks a b #two desks", "desks a b# two desks"))
+    == "a desk's name can't contain #, and a comment needs a space on each side of it"
   expect mistake_in("desks a\u{1b}") == "a word has a control character in it"
   expect mistake_in("desks a") == "'hours' has to be declared first"
   expect mistake_in("zone Mars") == "expected a zone such as Europe/London, but found 'Mars'"

@@ -1,5 +1,6 @@
 // Reads one line of a scenario, a word at a time.
 import time
+import unicode
 
 // `message` says what's wrong, in words for whoever wrote the line.
 pub data Mistake { message: Text }
@@ -8,10 +9,10 @@ pub type Words { words: List<Text>, position: Size = 0 }
 
 // A comment begins with a # that starts the line or stands alone, so a ticket can be called #12.
 pub fn Words.new(line: Str) -> Words {
-  if line.trim_start().starts_with("#") { return Words { words: [] } }
   var words = List<Text>()
-  for word in line.words() {
-    if word == "#" { break }
+  for word in unicode.split_where(line, separates_words) {
+    if word.is_empty() { continue }
+    if word == "#" or (words.is_empty() and word.starts_with("#")) { break }
     if word.chars.any(char => char.is_unsafe_to_print()) {
       fail Mistake { message: "a word has a control character in it" }
     }
@@ -20,6 +21,12 @@ pub fn Words.new(line: Str) -> Words {
   }
 
   Words { words }
+}
+
+// `Char.is_space` would also let through control characters and line separators, which are
+// mistakes.
+fn separates_words(char: Char) -> Bool {
+  char is ' ' | '\t' | '\r' | '\u{c}' or unicode.category(char) == :space_separator
 }
 
 pub fn Words.peek(self) -> Str? { try @words.get(@position) }
