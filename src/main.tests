@@ -891,3 +891,57 @@ test "a comment that begins with // isn't taken for more desks" with scenarios {
       == CommandResult { exit_code: 2, stderr: "ticket-clocks: {message}\n" }
   })
 }
+
+fn round_the_clock(script: Str) -> Text {
+  "desks north\nzone Europe/London\n{plain.replace("mon-fri 09:00-17:00", "mon-sun 00:00-24:00")}{script}"
+}
+
+test "an offset names the second hour when the clocks go back" with scenarios {
+  script = """
+    2027-10-31 00:50 north open T normal
+    2027-10-31 00:55 north open U urgent
+    2027-10-31 01:20 north pause U
+    2027-10-31 01:50+01:00 north resume U
+    2027-10-31 01:10+00:00 north reply U
+    2027-10-31 01:30+00:00 north resolve T
+    2027-10-31 01:45+00:00 end
+    """
+
+  expected = """
+    Ticket T: done, normal
+      Timeline
+        Sun 2027-10-31 00:50      north  open normal  active  normal  running 100 min
+        Sun 2027-10-31 01:30 GMT  north  resolve      done    normal
+      Working minutes: 100 running, 0 paused
+      Deadline: met
+
+    Ticket U: active, urgent
+      Timeline
+        Sun 2027-10-31 00:55      north  open urgent  active   urgent  running 25 min
+        Sun 2027-10-31 01:20 BST  north  pause        waiting  urgent  paused 30 min
+        Sun 2027-10-31 01:50 BST  north  resume       active   urgent  running 20 min
+        Sun 2027-10-31 01:10 GMT  north  reply        active   urgent  running 35 min
+      Working minutes: 80 running, 30 paused
+      Deadline: MISSED at Sun 2027-10-31 01:25 GMT (urgent allows 60 min)
+
+    2 tickets, 1 missed deadline. Every desk agrees.
+    Network: 0 messages sent, 0 lost, 0 repeated; 0 crashes.
+
+    """
+
+  expect_report(round_the_clock(script), expected)
+}
+
+test "an offset at which the zone doesn't show that time exits with 2" with scenarios {
+  script = """
+    2027-10-31 00:50 north open T normal
+    2027-10-31 00:55+00:00 north open U urgent
+    2027-10-31 01:45+00:00 end
+    """
+
+  message = "line 14: the clocks don't show that time at that offset"
+  with_tool(() => {
+    expect run_command("", input: round_the_clock(script))
+      == CommandResult { exit_code: 2, stderr: "ticket-clocks: {message}\n" }
+  })
+}
