@@ -1,3 +1,5 @@
+import tzdata
+
 const header = """
   desks a b c
   zone Europe/London
@@ -102,4 +104,68 @@ test "damaged input is read or refused, and never panics" (position: u16, new_by
   index = Int(position) % input.size
   if new_byte is some(byte) { input[index] = byte } else { input.truncate(index) }
   _ = parse(input.utf8_lossy()) catch _ {}
+}
+
+// The minute that a script's only line names, or none if that's a mistake.
+fn minute_named(place: Str, date_and_time: Str) -> Minute? {
+  text = "desks a\nzone {place}\nhours mon 09:00-17:00\npriority p 1\nstate s running\n"
+  parse("{text}{date_and_time} end").end catch _ { none }
+}
+
+// The clocks change on each of these days, or the next.
+table Change  | place: Str            | date: Str {
+  forward     | "Europe/London"       | "2027-03-28"
+  back        | "Europe/London"       | "2027-10-31"
+  behind_utc  | "America/New_York"    | "2027-11-07"
+  at_midnight | "America/Santiago"    | "2027-04-04"
+  half_hours  | "America/St_Johns"    | "2027-11-07"
+  by_half     | "Australia/Lord_Howe" | "2027-04-03"
+  same_name   | "Europe/Moscow"       | "2014-10-25"
+  lost_day    | "Pacific/Apia"        | "2011-12-30"
+}
+
+type Nearby = Int where -150 <= it <= 150
+
+test "a time with an offset names its minute if the zone is then at that offset, and else none" (
+  change: Change,
+  distance: Nearby,
+) {
+  place = tzdata.load(change.place) else panic("a known zone")
+  midnight = time.parse("{change.date}T00:00:00Z") else panic("a valid date")
+  changed = place.next_change(midnight) else panic("the clocks change")
+  moment = changed + Duration.from_seconds(distance * 60)
+  actual = place.offset_at(moment).seconds
+  seconds = actual + 60 * each(0, -1, 30, -30, 60, -60)
+  written = zone.Offset { seconds, name: "" }.format("%F %H:%M%:z", moment)
+  expected: Minute? = if seconds == actual { moment.seconds() / 60 } else { none }
+  expect minute_named(change.place, written) == expected
+}
+
+test "a bare time is the first, and an offset has just one form" {
+  first = minute_named("Europe/London", "2027-10-31 01:30") else panic("the clocks show it")
+  expect minute_named("Europe/London", "2027-10-31 01:30+01:00") == first
+  expect minute_named("Europe/London", "2027-10-31 01:30{each("+", "-")}00:00") == first + 60
+  for ending in [
+    "Z",
+    "+",
+    "+00",
+    "+0000",
+    "+0:00",
+    "+00:60",
+    "+00:00:00",
+    "+-00:00",
+    "+00:00+00:00",
+    " +00:00",
+    ":00+00:00",
+    "00:00",
+    "GMT",
+    "\u{2212}00:00",
+  ] {
+    expect minute_named("Europe/London", "2027-10-31 01:30{ending}") is none
+  }
+}
+
+test "no offset names a time that the clocks skip, or stands for one that has seconds" {
+  expect minute_named("Europe/London", "2027-03-28 01:30+0{each(0, 1)}:00") is none
+  expect minute_named("Africa/Monrovia", "1971-01-01 12:00-00:4{each(4, 5)}") is none
 }
