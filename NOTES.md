@@ -73,7 +73,8 @@ None.
 - The count of messages leaves out polls that couldn't arrive, and includes the exchange after the end.
 - All desks share one set of office hours. A minute is a working one if the zone's clocks then show a
   time within them, and a holiday is a whole local date.
-- A script can't name a time that the clocks skip. One that they show twice means the first.
+- A script can't name a time that the clocks skip. An offset has to be exactly the zone's, so none fits
+  an old one that has seconds, and `-00:00` is the same as `+00:00`.
 - The report adds the zone's name to a repeated time, or its offset from UTC if both have the same name.
 - A script opens each ticket once, before any other line names it, and ends later than its last action.
 - A ticket's name may contain #, as `#41` does. A zero-width space isn't a space, and a line or paragraph

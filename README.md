@@ -68,6 +68,11 @@ A comment begins with a # that starts a line or stands alone. A no-break space, 
 space separator, counts as a plain space. On the `desks` line, **every other word before the comment is a
 desk**. A name that contains #, or begins with ASCII punctuation as `//` does, is a mistake.
 
+A script's times are local, and one that the clocks show twice means the first. Any of them, the end's
+too, may carry its offset from UTC, as `01:30+00:00` or `01:30-05:00`. So in Europe/London,
+`2027-10-31 01:30+00:00` is the second 01:30 of that night. An offset in any other form is a mistake, as
+is one at which the zone doesn't show that date and time.
+
 So long as no message has been lost and no desk has crashed, every desk has heard of an action once the
 longest delay has passed. At the end the clocks stop, every fault is mended, and the desks finish
 exchanging what they know.

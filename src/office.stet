@@ -25,6 +25,20 @@ pub fn Office.minute_at(self, local: zone.LocalTime) -> Minute? {
   }
 }
 
+// Returns the minute at which the clocks show this time while they're `offset` minutes ahead of
+// UTC.
+pub fn Office.minute_at_offset(self, local: zone.LocalTime, offset: Int) -> Minute? {
+  moments: List<Moment> = match @zone.to_moment(local) {
+    :unique(moment) => [moment]
+    :ambiguous(first, second) => [first, second]
+    :skipped(_, _) => []
+  }
+
+  first_minute_from(
+    try moments.first_where(moment => @zone.offset_at(moment).seconds == offset * 60)
+  )
+}
+
 // Shows a minute in local time. Where the clocks show that time twice, it adds the zone's name, or
 // its offset from UTC if the name is the same both times.
 pub fn Office.show(self, minute: Minute) -> Text {

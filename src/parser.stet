@@ -5,7 +5,7 @@ import ./calendar { Minute }
 import ./declarations { BuiltIn, Declarations }
 import ./history { Desk }
 import ./scenario { Command, Cue, Scenario }
-import ./words { Mistake, Words, parse_time }
+import ./words { Mistake, Words, parse_time_and_offset }
 import ./workflow { Action, Priority, Workflow }
 
 pub data ParseError { line: Int, message: Text }
@@ -60,9 +60,7 @@ fn Parser.read_line(edit self, line: Str) {
 }
 
 fn Parser.read_script_line(edit self, edit words: Words) {
-  date = words.parse("a date such as 2027-01-11", word => time.Date.parse(word))
-  local = zone.LocalTime { date, time: words.parse("a time such as 09:30", parse_time) }
-  at = @declared.office.minute_at(local) else fail Mistake { message: "the clocks skip that time" }
+  at = @read_minute(edit words)
   previous = @script.last()?.at
 
   if words.peek() == "end" {
@@ -82,6 +80,18 @@ fn Parser.read_script_line(edit self, edit words: Words) {
   desk = words.parse("a declared desk", word => @declared.desks.find(word))
   command = @read_command(edit words, desk)
   @script.push(Cue { at, desk, command })
+}
+
+fn Parser.read_minute(self, edit words: Words) -> Minute {
+  date = words.parse("a date such as 2027-01-11", word => time.Date.parse(word))
+  (of_day, offset) = words.parse("a time such as 09:30", parse_time_and_offset)
+  local = zone.LocalTime { date, time: of_day }
+  if offset is some(ahead) {
+    @declared.office.minute_at_offset(local, ahead)
+      else fail Mistake { message: "the clocks don't show that time at that offset" }
+  } else {
+    @declared.office.minute_at(local) else fail Mistake { message: "the clocks skip that time" }
+  }
 }
 
 fn Parser.read_command(edit self, edit words: Words, desk: Desk) -> Command {

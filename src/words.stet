@@ -71,6 +71,16 @@ pub fn parse_time(word: Str) -> time.TimeOfDay? {
   if word.size == 5 { time.TimeOfDay.parse(word) } else { none }
 }
 
+// Reads HH:MM, and any +HH:MM or -HH:MM after it, which it returns as minutes ahead of UTC.
+pub fn parse_time_and_offset(word: Str) -> (time.TimeOfDay, Int?)? {
+  (shown, offset) = word.cut(if word.has('+') { '+' } else { '-' })
+  of_day = try parse_time(shown)
+  digits = offset else return (of_day, none)
+  distance = try parse_time(digits)
+  minutes = distance.hour * 60 + distance.minute
+  (of_day, if word.has('+') { minutes } else { -minutes })
+}
+
 // Splits "a-b" in two. A word with no hyphen is a range from itself to itself.
 pub fn split_range(word: Str) -> (Str, Str) {
   (first, last) = word.cut('-')
