@@ -2,6 +2,7 @@
 """Measures the memory of small scenarios that have many desks, or send their backlogs many times."""
 import datetime
 import os
+import random
 import subprocess
 
 DECLARATIONS = """
@@ -46,6 +47,22 @@ def expect_within(megabytes, name, desks, lines, faults=""):
     used = usage.ru_maxrss // 1024
     assert used < megabytes, f"{name}: {desks} desks and {len(lines)} lines took {used} MB"
 
+
+# Whatever holds news up, a backlog mustn't take its full size again for each desk that asks for it.
+rng = random.Random(1)
+for _ in range(3):
+    desks = rng.randint(20, 50)
+    actions = 100_000 // desks
+    parts = rng.randint(2, 5)
+    script = tickets(desks, actions, gap=rng.randint(1, 3))
+    sleeper = [(0, f"d{desks - 1} crash")]
+    expect_within(100, "parts", desks, cuts([range(n, desks, parts) for n in range(parts)]) + script)
+    expect_within(100, "islands", desks, cuts([[desk] for desk in range(desks)]) + script)
+    expect_within(100, "star", desks, cuts([[desk] for desk in range(1, desks)]) + script)
+    expect_within(100, "one down", desks, sleeper + script)
+    for faults in ["loss 100%", "delay 1-30\nloss 50%\nrepeats 50%", "delay 1-3000",
+                   "delay 1-5\ncrashes 5% for 0-60"]:
+        expect_within(100, faults, desks, rng.choice([script, openings(desks, actions)]), faults)
 
 expect_within(2000, "restarts", 5, openings(5, 10_000), "delay 1-5\ncrashes 20% for 0")
 expect_within(2000, "halves", 100, cuts([range(50), range(50, 100)]) + tickets(100, 4000))
