@@ -9,7 +9,11 @@ pub type Desk = Size
 // desk's first ones, so the count says which.
 pub type Version = List<Size>
 
-pub data Event {
+// An event never changes, so every desk and message that has it shares one copy. Otherwise a
+// backlog would take its full size again for each message that carries it.
+pub type Event = Frozen<EventData>
+
+pub data EventData {
   ticket: Text,
   action: Action,
   at: Minute,
@@ -22,15 +26,15 @@ pub data Event {
 // Names an event by its desk and its number.
 pub data EventId { desk: Desk, number: Size }
 
-pub fn Event.id(self) -> EventId { EventId { desk: @desk, number: @number } }
+pub fn EventData.id(self) -> EventId { EventId { desk: @desk, number: @number } }
 
-pub fn Event.is_in(self, version: Version) -> Bool {
+pub fn EventData.is_in(self, version: Version) -> Bool {
   version.get(@desk) is some(count) and @number < count
 }
 
-pub fn Event.saw(self, other: Event) -> Bool { other.is_in(@seen) }
+pub fn EventData.saw(self, other: Event) -> Bool { other.is_in(@seen) }
 
-pub fn Event.is_before(self, other: Event) -> Bool {
+pub fn EventData.is_before(self, other: Event) -> Bool {
   (@at, @rank, @desk) < (other.at, other.rank, other.desk)
 }
 

@@ -3,13 +3,13 @@ import random
 type Few = Int where 0 <= it <= 3
 
 fn reply(at: Minute, rank: Size, desk: Desk, seen: Version = []) -> Event {
-  Event { ticket: "T", action: :reply, at, rank, desk, number: 0, seen }
+  Frozen.of(EventData { ticket: "T", action: :reply, at, rank, desk, number: 0, seen })
 }
 
 test "an event saw the ones that its version counts" {
   event = reply(0, 0, 0, seen: [0, 2])
-  expect event.saw(Event { ..reply(0, 0, 1), number: 1 })
-  expect not event.saw(Event { ..reply(0, 0, 1), number: 2 })
+  expect event.saw(Frozen.of(EventData { ..reply(0, 0, 1).value, number: 1 }))
+  expect not event.saw(Frozen.of(EventData { ..reply(0, 0, 1).value, number: 2 }))
   expect not event.saw(event)
 }
 

@@ -1,3 +1,4 @@
+import ./history { EventData }
 import ./samples { pause }
 
 type Few = Int where 0 <= it <= 3
@@ -5,7 +6,7 @@ type Few = Int where 0 <= it <= 3
 test "the two passes agree with comparing each pair, even of events that no desk would make" (
   lines: List<(Bool, Few, Few, List<Few>)>,
 ) {
-  events = lines.map(((is_reply, desk, number, seen)) => Event {
+  events = lines.map(((is_reply, desk, number, seen)) => Frozen.of(EventData {
     ticket: "T",
     action: if is_reply { :reply } else { pause },
     at: 0,
@@ -13,7 +14,7 @@ test "the two passes agree with comparing each pair, even of events that no desk
     desk,
     number,
     seen: seen.map(count => Size(count)),
-  })
+  }))
 
   for position, is_opposed in which_are_opposed(events) {
     expect is_opposed == (find_opponent(events, position) is not none)

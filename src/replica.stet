@@ -1,7 +1,8 @@
 // One desk's copy of every ticket's history. This is all that a desk saves, so it survives a crash.
 import ./calendar { Minute }
 import ./history {
-  Desk, Event, EventId, History, Version, is_placed_rightly, same_events_make_same_history,
+  Desk, Event, EventData, EventId, History, Version, is_placed_rightly,
+  same_events_make_same_history,
 }
 import ./states
 import ./workflow { Action, State, Workflow }
@@ -135,7 +136,7 @@ pub fn Replica.record(
 
   known = @events_on(ticket)
   if refusal(workflow, known, action) is some(reason) { fail reason }
-  event = Event {
+  event = Frozen.of(EventData {
     ticket,
     action,
     // Even if this desk's clock is slow, the event has to follow those that it saw.
@@ -144,7 +145,7 @@ pub fn Replica.record(
     desk: @desk,
     number: @logs[@desk].size,
     seen: @version(),
-  }
+  })
 
   @store(event)
   event

@@ -1,6 +1,6 @@
 // Generated histories and their timelines, for the tests of several modules.
 import ./calendar { Calendar, Minute }
-import ./history { Desk, Event, History }
+import ./history { Desk, Event, EventData, History }
 import ./samples {
   ask, escalate, events_of, high, led_by, low, pause, reopen, resolve, resume, urgent, vip,
 }
@@ -39,7 +39,7 @@ pub fn play(happenings: [Happening]) -> List<Event> {
       :act(desk, pick, gap) => {
         now += gap
         seen = versions[desk]
-        events.push(Event {
+        events.push(Frozen.of(EventData {
           ticket: "T",
           action: actions[pick],
           at: now,
@@ -47,7 +47,7 @@ pub fn play(happenings: [Happening]) -> List<Event> {
           desk,
           number: seen[desk],
           seen,
-        })
+        }))
 
         versions[desk][desk] += 1
       }

@@ -1,5 +1,5 @@
 // A workflow and short histories, for the tests of several modules.
-import ./history { Desk, Event }
+import ./history { Desk, Event, EventData }
 import ./workflow { Action, Move, Priority, State, Workflow }
 
 pub const active = State { name: "active", mode: :running }
@@ -31,7 +31,7 @@ pub const resolve =
 pub fn events_of(lines: [(Desk, Action, [Size; 3])]) -> List<Event> {
   var events = List<Event>()
   for at, (desk, action, seen) in lines {
-    events.push(Event {
+    events.push(Frozen.of(EventData {
       ticket: "T",
       action,
       at,
@@ -39,7 +39,7 @@ pub fn events_of(lines: [(Desk, Action, [Size; 3])]) -> List<Event> {
       desk,
       number: seen[desk],
       seen: copy seen[..],
-    })
+    }))
   }
 
   events

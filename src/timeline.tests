@@ -75,10 +75,10 @@ test "a raise restarts nothing, but doesn't make a ticket late that's resolved i
     (0, resolve, [2, 0, 0]),
   ])
 
-  events[1].at = 5
-  events[2].at = 6
+  events[1].edit_value(event => { event.at = 5 })
+  events[2].edit_value(event => { event.at = 6 })
   expect timeline_of(events, 7)?.tally == Tally { running: 6, missed_at: 5 }
-  events[2].at = 5
+  events[2].edit_value(event => { event.at = 5 })
   expect timeline_of(events, 7)?.tally == Tally { running: 5 }
 }
 

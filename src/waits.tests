@@ -12,7 +12,10 @@ fn outcome(lines: [(Minute, Action)], now: Minute) -> List<(Int, Minute?)> {
   var events = events_of(
     List<(Desk, Action, [Size; 3])>.filled_by(lines.size, i => (0, lines[i].1, [i, 0, 0]))
   )
-  for i, (at, _) in lines { events[i].at = at }
+  for i, (at, _) in lines {
+    events[i].edit_value(event => { event.at = at })
+  }
+
   measure(part_time(now), steps_of(events, now), now).map(wait => (wait.minutes, wait.miss?.at))
 }
 
