@@ -208,22 +208,42 @@ Only tested:
   takes in what a message brings. Nor does one cover the simulated network and crashes, or the openings
   and replies that wait at a crashed desk. So "every reply" and "each message" above mean those that
   reached the history.
+- That news takes no longer than the longest delay, if nothing is lost and no desk crashes.
 - The order of concurrent actions within a minute.
-- Reading a scenario and its local times, and giving the proved parts the right workflow, lead and period.
+- Reading a scenario, its local times and their offsets, and giving the proved parts the right workflow,
+  lead and period.
 - Printing the report, which works out its local times, the minutes that are left, the priority that's
   named beside a missed deadline, and the totals. test/large.py works out the minutes, deadlines and
   missed waits of 5,000 printed tickets again, with and without a lead.
 
 ## Speed
 
-A run of 220,000 actions on 20,000 tickets and five desks takes about 2 seconds and 900 MB. A desk
-replays a ticket before each move, so one ticket's time grows as the square of its length. With one of
-three desks pausing and resuming in turn, 5,000 moves take about 0.2 seconds, and 20,000 about 3.5.
-Late news has such a cost too: 200,000 actions on one ticket, each 100,000 minutes late, take about 20
-seconds. Timing the waits adds little, however many of them overlap.
+Desks and actions multiply. After an action, every desk polls every other, and each answer has a count
+for every desk. So if the actions are minutes apart, **time grows as actions × desks³**. Actions within
+one round trip share their polls, and cost less. **Memory grows as actions × desks**, since each action is
+stored once and every desk refers to it. If a split lasts while actions pile up, each desk then sends its
+backlog to each one across it, and memory grows as **actions × desks²**.
 
-Three things can take much memory from a small scenario:
-- Desks, as the cube of their number. 100 take 23 MB, and 400 take 1 GB.
-- Many restarts within one round trip, since each sends the backlog again. 10,000 openings in one
-  minute take 2.7 GB under `delay 1-5` and `crashes 20% for 0`.
+These were measured on a perfect network, with four actions on each ticket, three minutes apart, and the
+desks taking tickets in turn. The split is into two halves, until the end.
+
+| Desks | Actions | Whole         | Split         |
+|-------|---------|---------------|---------------|
+| 5     | 220,000 | 1 s, 200 MB   | 1 s, 200 MB   |
+| 50    | 4,000   | 3 s, 25 MB    | 1 s, 35 MB    |
+| 50    | 20,000  | 13 s, 115 MB  | 4 s, 160 MB   |
+| 100   | 4,000   | 23 s, 55 MB   | 5 s, 110 MB   |
+| 100   | 20,000  | 125 s, 240 MB | 28 s, 510 MB  |
+| 200   | 1,000   | 58 s, 180 MB  | 14 s, 210 MB  |
+
+A desk replays a ticket before each move, so one ticket's time grows as the square of its length. With
+one of three desks pausing and resuming in turn, 5,000 moves take about 0.2 seconds, and 20,000 about 3.5.
+Late news has such a cost too: 200,000 replies on one ticket at three desks, each 100,000 minutes late,
+take about 30 seconds. Timing the waits adds little, however many of them overlap.
+
+Three more things can take much memory from a small scenario:
+- Desks alone, as the cube of their number. 100 take 21 MB, and 400 take 1 GB.
+- Many restarts within one round trip, as restarts × actions × desks, since each sends the backlogs again.
+  10,000 openings in one minute, spread over five desks, take 1 second and 280 MB under `delay 1-5` and
+  `crashes 20% for 0`. 20,000 take 4 seconds and 1.1 GB.
 - The calendar, which lists every shift until the end. 24 a day until the year 9999 take 1.3 GB.
