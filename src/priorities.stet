@@ -72,7 +72,7 @@ spec fn replaces(lead: Desk?, later: Event, earlier: Event) -> Bool {
 }
 
 // The event at `position` chose a priority, and no choice up to `now` has replaced it.
-pub spec fn is_contender(events: [Event], lead: Desk?, now: Int, position: Int) -> Bool {
+spec fn is_contender(events: [Event], lead: Desk?, now: Int, position: Int) -> Bool {
   0 <= position <= now < events.size
     and chooses(events[position])
     and every later in position + 1..now + 1 { not replaces(lead, events[later], events[position]) }

@@ -391,10 +391,4 @@ proof fn lead_keeps_priority(
   require every i, step in steps { step.event == events[i] }
   require has_right_priority(workflow, events, now, steps[now])
   claim lead_holds(workflow, steps, since, now)
-
-  if workflow.lead == events[since].desk
-      and chooses(events[since])
-      and every i in since + 1..now + 1 { not takes_over(steps[i].event, events[since]) } {
-    prove priorities.is_contender(events, workflow.lead, now, since)
-  }
 }
