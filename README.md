@@ -66,7 +66,7 @@ last line are required.
 
 A comment begins with a # that starts a line or stands alone. A no-break space, or any other Unicode
 space separator, counts as a plain space. On the `desks` line, **every other word before the comment is a
-desk**. A name that contains #, or begins with ASCII punctuation as `//` does, is a mistake.
+desk**. A desk's name that contains #, or begins with ASCII punctuation as `//` does, is a mistake.
 
 A script's times are local, and one that the clocks show twice means the first. Any of them, the end's
 too, may carry its offset from UTC, as `01:30+00:00` or `01:30-05:00`. So in Europe/London,
