@@ -8,8 +8,24 @@ const bad_network_report: Str = embed "../examples/bad-network.out"
 const waits: Str = embed "../examples/waits.txt"
 const waits_report: Str = embed "../examples/waits.out"
 
-fn with_tool(scene: fn()) {
-  scenarios.run(main, autostart: false, files: [("three-desks.txt", three_desks)], scene)
+// Runs the command once, on a machine that has just these files.
+pub fn run_tool(input: Str = "", arguments: Str = "", files: [(Str, [u8])] = []) -> CommandResult {
+  var result = CommandResult {}
+  scenarios.run(main, autostart: false, files: files, () => {
+    result = run_command(arguments, input: input)
+  })
+
+  result
+}
+
+pub fn expect_report(input: Str, expected: Str, arguments: Str = "") {
+  expect run_tool(input, arguments) == CommandResult { stdout: expected }
+}
+
+// The command exits with 2, and prints nothing but this message.
+pub fn expect_mistake(input: Str, message: Str, arguments: Str = "") {
+  expect run_tool(input, arguments)
+    == CommandResult { exit_code: 2, stderr: "ticket-clocks: {message}\n" }
 }
 
 const header = """
@@ -23,24 +39,21 @@ const header = """
   """
 
 test "the examples print their reports" with scenarios {
-  with_tool(() => {
-    expect run_command("three-desks.txt") == CommandResult { stdout: three_desks_report }
-    expect run_command("", input: bad_network) == CommandResult { stdout: bad_network_report }
-    expect run_command("--seed 2", input: bad_network).stdout != bad_network_report
-    expect run_command("", input: waits) == CommandResult { stdout: waits_report }
-  })
+  expect run_tool(arguments: "three-desks.txt", files: [("three-desks.txt", three_desks)])
+    == CommandResult { stdout: three_desks_report }
+  expect_report(bad_network, bad_network_report)
+  expect run_tool(bad_network, "--seed 2").stdout != bad_network_report
+  expect_report(waits, waits_report)
 }
 
 test "no seed lets a resolution hide the reply that waited at a crashed desk" (drawn_seed: Int)
     with scenarios {
   seed = each(drawn_seed, 137_438_953_504)  // With this one, denver refuses its pause.
-  with_tool(() => {
-    result = run_command("--seed={seed}", input: bad_network)
+  result = run_tool(bad_network, "--seed={seed}")
 
-    // A reply only changes the state of a ticket whose clock had stopped.
-    state = if result.stdout.contains("  with-customer  ") { "active" } else { "new" }
-    expect result.exit_code == 0 and result.stdout.contains("Ticket #42: {state}, ")
-  })
+  // A reply only changes the state of a ticket whose clock had stopped.
+  state = if result.stdout.contains("  with-customer  ") { "active" } else { "new" }
+  expect result.exit_code == 0 and result.stdout.contains("Ticket #42: {state}, ")
 }
 
 test "an open ticket shows the time that's left, and what was refused" with scenarios {
@@ -67,9 +80,7 @@ test "an open ticket shows the time that's left, and what was refused" with scen
     1 ticket, 0 missed deadlines. Every desk agrees.
     """
 
-  with_tool(() => {
-    expect run_command("", input: header + script).stdout.starts_with(expected)
-  })
+  expect run_tool(header + script).stdout.starts_with(expected)
 }
 
 test "each overruling is explained, and a miss names the promise of its own minute" with scenarios {
@@ -105,23 +116,17 @@ test "each overruling is explained, and a miss names the promise of its own minu
     1 ticket, 1 missed deadline. Every desk agrees.
     """
 
-  with_tool(() => {
-    expect run_command("", input: header + script).stdout.starts_with(expected)
-  })
+  expect run_tool(header + script).stdout.starts_with(expected)
 }
 
 test "a script may be empty, and may follow a byte-order mark" with scenarios {
-  with_tool(() => {
-    result = run_command("", input: "\u{feff}{header}2027-01-11 10:00 end")
-    expect result.stdout.starts_with("0 tickets, 0 missed deadlines.")
-  })
+  result = run_tool("\u{feff}{header}2027-01-11 10:00 end")
+  expect result.stdout.starts_with("0 tickets, 0 missed deadlines.")
 }
 
 test "promises of an answer bring a count of waits, even with no tickets" with scenarios {
   input = header.replace("normal 60", "normal 60 answer 0") + "2027-01-11 10:00 end"
-  with_tool(() => {
-    expect run_command("", input: input).stdout.lines()[1] == "0 waits, 0 missed, 0 unanswered."
-  })
+  expect run_tool(input).stdout.lines()[1] == "0 waits, 0 missed, 0 unanswered."
 }
 
 test "the first and last dates work in any zone" with scenarios {
@@ -129,25 +134,15 @@ test "the first and last dates work in any zone" with scenarios {
   (day, weekday) = each(("0000-01-01", "Sat"), ("9999-12-31", "Fri"))
   script = "zone {place}\nhours sat-fri 00:00-24:00\n{day} 00:00 a open T normal\n"
     + "{day} 23:58 b reply T\n{day} 23:59 end"
-  with_tool(() => {
-    report = run_command("", input: header + script).stdout
-    expect report.contains("Working minutes: 1439 running, 0 paused")
-    expect report.contains("{weekday} {day} 00:00  a")
-      and report.contains("{weekday} {day} 23:58  b")
-  })
+  report = run_tool(header + script).stdout
+  expect report.contains("Working minutes: 1439 running, 0 paused")
+  expect report.contains("{weekday} {day} 00:00  a") and report.contains("{weekday} {day} 23:58  b")
 }
 
 test "input that can't be used exits with 2" with scenarios {
-  with_tool(() => {
-    expect run_command("x")
-      == CommandResult { exit_code: 2, stderr: "ticket-clocks: \"x\": no such file or folder\n" }
-    expect run_command("", input: "desks a\nloss\n") == CommandResult {
-      exit_code: 2,
-      stderr: "ticket-clocks: line 2: expected a chance from 0% to 100%\n",
-    }
-
-    expect run_command("--seed many").exit_code == 2
-  })
+  expect_mistake("", `"x": no such file or folder`, arguments: "x")
+  expect_mistake("desks a\nloss\n", "line 2: expected a chance from 0% to 100%")
+  expect run_tool(arguments: "--seed many").exit_code == 2
 }
 
 const answering = """
@@ -163,12 +158,6 @@ const answering = """
   answers ask
 
   """
-
-fn expect_report(input: Str, expected: Str) {
-  with_tool(() => {
-    expect run_command("", input: input) == CommandResult { stdout: expected }
-  })
-}
 
 test "messages share a wait, which runs through a pause but not a weekend" with scenarios {
   script = """
@@ -408,10 +397,7 @@ test "a missing promise of an answer, or an unknown move among the answers, exit
 
   input = "desks north\n{answering.replace(right, wrong)}"
     + "2027-01-11 09:00 north open T-1 normal\n2027-01-11 10:00 end\n"
-  with_tool(() => {
-    expect run_command("", input: input)
-      == CommandResult { exit_code: 2, stderr: "ticket-clocks: {message}\n" }
-  })
+  expect_mistake(input, message)
 }
 
 const supervised = """
@@ -441,10 +427,7 @@ test "an unknown lead, or a second one, exits with 2" with scenarios {
 
   input = "desks north south\n{leads}\n{supervised}"
     + "2027-01-11 09:00 north open T-1 normal\n2027-01-11 10:00 end\n"
-  with_tool(() => {
-    expect run_command("", input: input)
-      == CommandResult { exit_code: 2, stderr: "ticket-clocks: {message}\n" }
-  })
+  expect_mistake(input, message)
 }
 
 test "the lead resolves a ticket that a branch had put on hold" with scenarios {
@@ -694,9 +677,7 @@ test "the lead's resolution hides no reply, and its pause stops no clock that a 
     """
 
   input = "desks north south\nlead north\n{supervised}{script}"
-  with_tool(() => {
-    expect run_command("", input: input).stdout.starts_with(expected)
-  })
+  expect run_tool(input).stdout.starts_with(expected)
 }
 
 const plain = """
@@ -772,9 +753,7 @@ test "news from two desks reaches a third within the longest delay" with scenari
     """
 
   input = "desks north south east\ndelay 1-30\n{plain}{script}"
-  with_tool(() => {
-    expect run_command("--seed 9", input: input) == CommandResult { stdout: expected }
-  })
+  expect_report(input, expected, arguments: "--seed 9")
 }
 
 test "agreeing with the lead doesn't undo its priority" with scenarios {
@@ -886,10 +865,7 @@ test "a no-break space is a space, before a comment or between words" with scena
 test "a comment that begins with // isn't taken for more desks" with scenarios {
   input = "desks north south // two offices\n{plain}2027-01-11 17:00 end\n"
   message = "line 1: a desk's name can't begin with punctuation, and a comment begins with #"
-  with_tool(() => {
-    expect run_command("", input: input)
-      == CommandResult { exit_code: 2, stderr: "ticket-clocks: {message}\n" }
-  })
+  expect_mistake(input, message)
 }
 
 fn round_the_clock(script: Str) -> Text {
@@ -940,8 +916,5 @@ test "an offset at which the zone doesn't show that time exits with 2" with scen
     """
 
   message = "line 14: the clocks don't show that time at that offset"
-  with_tool(() => {
-    expect run_command("", input: round_the_clock(script))
-      == CommandResult { exit_code: 2, stderr: "ticket-clocks: {message}\n" }
-  })
+  expect_mistake(round_the_clock(script), message)
 }
