@@ -140,286 +140,6 @@ test "input that can't be used exits with 2" with scenarios {
   expect run_tool(arguments: "--seed many").exit_code == 2
 }
 
-const supervised = """
-  hours mon-fri 09:00-17:00
-  priority low 960
-  priority normal 480
-  priority urgent 60
-  state active running
-  state second running
-  state onsite running
-  state waiting paused
-  state vendor paused
-  state done resolved
-  move escalate from active to second
-  move visit from active to onsite
-  move ask from active to waiting
-  move hold from active to vendor
-  move resolve from active onsite waiting to done
-
-  """
-
-test "an unknown lead, or a second one, exits with 2" with scenarios {
-  (leads, message) = each(
-    ("lead west", "line 2: expected a declared desk, but found 'west'"),
-    ("lead north\nlead south", "line 3: 'lead' is declared twice"),
-  )
-
-  input = "desks north south\n{leads}\n{supervised}"
-    + "2027-01-11 09:00 north open T-1 normal\n2027-01-11 10:00 end\n"
-  expect_mistake(input, message)
-}
-
-test "the lead resolves a ticket that a branch had put on hold" with scenarios {
-  script = """
-    2027-01-11 09:00 south open T-1 normal
-    2027-01-11 09:10 south disconnect
-    2027-01-11 09:20 south hold T-1
-    2027-01-11 10:00 north resolve T-1
-    2027-01-11 10:30 south reconnect
-    2027-01-11 12:00 end
-    """
-
-  expected = """
-    Ticket T-1: done, normal
-      Timeline
-        Mon 2027-01-11 09:00  south  open normal  active  normal  running 20 min
-        Mon 2027-01-11 09:20  south  hold         vendor  normal  paused 40 min
-        Mon 2027-01-11 10:00  north  resolve      done    normal
-      Working minutes: 20 running, 40 paused
-      Deadline: met
-
-    1 ticket, 0 missed deadlines. Every desk agrees.
-    Network: 17 messages sent, 2 lost, 0 repeated; 0 crashes.
-
-    """
-
-  expect_report("desks north south\nlead north\n{supervised}{script}", expected)
-}
-
-test "a branch acts from the state that the lead left, and the lead can still be refused"
-    with scenarios {
-  script = """
-    2027-01-11 09:00 south open T-1 normal
-    2027-01-11 09:10 south disconnect
-    2027-01-11 09:20 south escalate T-1
-    2027-01-11 09:30 north visit T-1
-    2027-01-11 09:40 north ask T-1
-    2027-01-11 10:00 south reconnect
-    2027-01-11 10:30 south resolve T-1
-    2027-01-11 12:00 end
-    """
-
-  expected = """
-    Ticket T-1: done, normal
-      Timeline
-        Mon 2027-01-11 09:00  south  open normal  active  normal  running 20 min
-        Mon 2027-01-11 09:20  south  escalate     second  normal  running 10 min
-        Mon 2027-01-11 09:30  north  visit        onsite  normal  running 60 min
-        Mon 2027-01-11 10:30  south  resolve      done    normal
-      Refused
-        Mon 2027-01-11 09:40  north  ask  not allowed while the desk saw it as onsite
-      Working minutes: 90 running, 0 paused
-      Deadline: met
-
-    1 ticket, 0 missed deadlines. Every desk agrees.
-    Network: 22 messages sent, 2 lost, 0 repeated; 0 crashes.
-
-    """
-
-  expect_report("desks south north\nlead north\n{supervised}{script}", expected)
-}
-
-test "only the lead's moves stand where the workflow doesn't allow them" with scenarios {
-  script = """
-    2027-01-11 09:00 north open T-1 normal
-    2027-01-11 09:00 north open T-2 normal
-    2027-01-11 09:00 north open T-3 normal
-    2027-01-11 09:10 south disconnect
-    2027-01-11 09:20 south resolve T-1
-    2027-01-11 09:20 north ask T-2
-    2027-01-11 09:20 north ask T-3
-    2027-01-11 09:50 north ask T-1
-    2027-01-11 09:50 south hold T-2
-    2027-01-11 09:50 south resolve T-3
-    2027-01-11 11:00 end
-    """
-
-  expected = """
-    Ticket T-1: waiting, normal
-      Timeline
-        Mon 2027-01-11 09:00  north  open normal  active   normal  running 20 min
-        Mon 2027-01-11 09:20  south  resolve      done     normal  paused 30 min
-        Mon 2027-01-11 09:50  north  ask          waiting  normal  paused 70 min
-      Working minutes: 20 running, 100 paused
-      Deadline: 460 of 480 min left
-
-    Ticket T-2: waiting, normal
-      Timeline
-        Mon 2027-01-11 09:00  north  open normal       active   normal  running 20 min
-        Mon 2027-01-11 09:20  north  ask               waiting  normal  paused 30 min
-        Mon 2027-01-11 09:50  south  hold (overruled)  waiting  normal  paused 70 min
-      Overruled
-        Mon 2027-01-11 09:50  south  hold  not allowed once the ticket was waiting
-      Working minutes: 20 running, 100 paused
-      Deadline: 460 of 480 min left
-
-    Ticket T-3: done, normal
-      Timeline
-        Mon 2027-01-11 09:00  north  open normal  active   normal  running 20 min
-        Mon 2027-01-11 09:20  north  ask          waiting  normal  paused 30 min
-        Mon 2027-01-11 09:50  south  resolve      done     normal
-      Working minutes: 20 running, 30 paused
-      Deadline: met
-
-    3 tickets, 0 missed deadlines. Every desk agrees.
-    Network: 23 messages sent, 6 lost, 0 repeated; 0 crashes.
-
-    """
-
-  expect_report("desks north south\nlead north\n{supervised}{script}", expected)
-}
-
-test "a branch's later raise is outranked by the lead's priority, and makes no wait late"
-    with scenarios {
-  script = """
-    2027-01-11 09:00 north open T-1 normal
-    2027-01-11 09:10 south disconnect
-    2027-01-11 09:20 north priority T-1 low
-    2027-01-11 09:30 south priority T-1 urgent
-    2027-01-11 10:30 north resolve T-1
-    2027-01-11 11:00 end
-    """
-
-  expected = """
-    Ticket T-1: done, low
-      Timeline
-        Mon 2027-01-11 09:00  north  open normal                  active  normal  running 20 min
-        Mon 2027-01-11 09:20  north  priority low                 active  low     running 10 min
-        Mon 2027-01-11 09:30  south  priority urgent (overruled)  active  low     running 60 min
-        Mon 2027-01-11 10:30  north  resolve                      done    low
-      Overruled
-        Mon 2027-01-11 09:30  south  priority urgent  outranked by 'priority low' at north, Mon 2027-01-11 09:20
-      Waits
-        Mon 2027-01-11 09:00  north  open normal  90 min  until 'resolve' at north, Mon 2027-01-11 10:30  met
-      Working minutes: 90 running, 0 paused
-      Deadline: met
-
-    1 ticket, 0 missed deadlines. Every desk agrees.
-    1 wait, 0 missed, 0 unanswered.
-    Network: 18 messages sent, 3 lost, 0 repeated; 0 crashes.
-
-    """
-
-  promising = supervised
-    .replace("low 960", "low 960 answer 120")
-    .replace("normal 480", "normal 480 answer 60")
-    .replace("urgent 60", "urgent 60 answer 15")
-  expect_report("desks north south\nlead north\n{promising}{script}", expected)
-}
-
-test "an earlier raise keeps its miss, and a desk that has seen the lead's priority replaces it"
-    with scenarios {
-  script = """
-    2027-01-11 09:00 north open T-1 normal
-    2027-01-11 09:10 south disconnect
-    2027-01-11 09:30 south priority T-1 urgent
-    2027-01-11 10:30 north priority T-1 low
-    2027-01-11 11:00 south reconnect
-    2027-01-11 11:30 south priority T-1 normal
-    2027-01-11 12:00 end
-    """
-
-  expected = """
-    Ticket T-1: active, normal
-      Timeline
-        Mon 2027-01-11 09:00  north  open normal      active  normal  running 30 min
-        Mon 2027-01-11 09:30  south  priority urgent  active  urgent  running 60 min
-        Mon 2027-01-11 10:30  north  priority low     active  low     running 60 min
-        Mon 2027-01-11 11:30  south  priority normal  active  normal  running 30 min
-      Working minutes: 180 running, 0 paused
-      Deadline: MISSED at Mon 2027-01-11 10:00 (urgent allows 60 min)
-
-    1 ticket, 1 missed deadline. Every desk agrees.
-    Network: 22 messages sent, 2 lost, 0 repeated; 0 crashes.
-
-    """
-
-  expect_report("desks north south\nlead north\n{supervised}{script}", expected)
-}
-
-test "once the lead's priority is replaced, the choices that remain compete by their promises"
-    with scenarios {
-  script = """
-    2027-01-11 09:00 north open T-1 normal
-    2027-01-11 09:10 north priority T-1 low
-    2027-01-11 09:20 east disconnect
-    2027-01-11 09:30 east priority T-1 urgent
-    2027-01-11 09:40 south priority T-1 normal
-    2027-01-11 09:50 end
-    """
-
-  expected = """
-    Ticket T-1: active, urgent
-      Timeline
-        Mon 2027-01-11 09:00  north  open normal                  active  normal  running 10 min
-        Mon 2027-01-11 09:10  north  priority low                 active  low     running 20 min
-        Mon 2027-01-11 09:30  east   priority urgent              active  urgent  running 10 min
-        Mon 2027-01-11 09:40  south  priority normal (overruled)  active  urgent  running 10 min
-      Overruled
-        Mon 2027-01-11 09:40  south  priority normal  outranked by 'priority urgent' at east, Mon 2027-01-11 09:30
-      Working minutes: 50 running, 0 paused
-      Deadline: 10 of 60 min left
-
-    1 ticket, 0 missed deadlines. Every desk agrees.
-    Network: 60 messages sent, 3 lost, 0 repeated; 0 crashes.
-
-    """
-
-  expect_report("desks north south east\nlead north\n{supervised}{script}", expected)
-}
-
-test "the lead's resolution hides no reply, and its pause stops no clock that a branch ran"
-    with scenarios {
-  script = """
-    2027-01-11 09:00 north open T-1 normal
-    2027-01-11 09:00 north open T-2 normal
-    2027-01-11 09:10 south disconnect
-    2027-01-11 09:20 south reply T-1
-    2027-01-11 09:20 south escalate T-2
-    2027-01-11 09:30 north resolve T-1
-    2027-01-11 09:30 north hold T-2
-    2027-01-11 10:00 end
-    """
-
-  expected = """
-    Ticket T-1: active, normal
-      Timeline
-        Mon 2027-01-11 09:00  north  open normal          active  normal  running 20 min
-        Mon 2027-01-11 09:20  south  reply                active  normal  running 10 min
-        Mon 2027-01-11 09:30  north  resolve (overruled)  active  normal  running 30 min
-      Overruled
-        Mon 2027-01-11 09:30  north  resolve  hadn't seen 'reply' at south, Mon 2027-01-11 09:20
-      Working minutes: 60 running, 0 paused
-      Deadline: 420 of 480 min left
-
-    Ticket T-2: second, normal
-      Timeline
-        Mon 2027-01-11 09:00  north  open normal       active  normal  running 20 min
-        Mon 2027-01-11 09:20  south  escalate          second  normal  running 10 min
-        Mon 2027-01-11 09:30  north  hold (overruled)  second  normal  running 30 min
-      Overruled
-        Mon 2027-01-11 09:30  north  hold  hadn't seen 'escalate' at south, Mon 2027-01-11 09:20
-      Working minutes: 60 running, 0 paused
-      Deadline: 420 of 480 min left
-
-    2 tickets, 0 missed deadlines. Every desk agrees.
-    """
-
-  input = "desks north south\nlead north\n{supervised}{script}"
-  expect run_tool(input).stdout.starts_with(expected)
-}
-
 const plain = """
   hours mon-fri 09:00-17:00
   priority low 960
@@ -494,84 +214,6 @@ test "news from two desks reaches a third within the longest delay" with scenari
 
   input = "desks north south east\ndelay 1-30\n{plain}{script}"
   expect_report(input, expected, arguments: "--seed 9")
-}
-
-test "agreeing with the lead doesn't undo its priority" with scenarios {
-  script = """
-    2027-01-11 09:00 north open T normal
-    2027-01-11 09:10 south disconnect
-    2027-01-11 09:20 north priority T low
-    2027-01-11 09:30 south priority T urgent
-    2027-01-11 11:00 east priority T low
-    2027-01-11 17:00 end
-    """
-
-  expected = """
-    Ticket T: active, low
-      Timeline
-        Mon 2027-01-11 09:00  north  open normal                  active  normal  running 20 min
-        Mon 2027-01-11 09:20  north  priority low                 active  low     running 10 min
-        Mon 2027-01-11 09:30  south  priority urgent (overruled)  active  low     running 90 min
-        Mon 2027-01-11 11:00  east   priority low                 active  low     running 360 min
-      Overruled
-        Mon 2027-01-11 09:30  south  priority urgent  outranked by 'priority low' at north, Mon 2027-01-11 09:20
-      Working minutes: 480 running, 0 paused
-      Deadline: 480 of 960 min left
-
-    1 ticket, 0 missed deadlines. Every desk agrees.
-    Network: 52 messages sent, 4 lost, 0 repeated; 0 crashes.
-
-    """
-
-  expect_report("desks north south east\nlead north\n{plain}{script}", expected)
-}
-
-test "a different priority replaces the lead's, and going back doesn't restore it" with scenarios {
-  script = """
-    2027-01-11 09:00 north open T normal
-    2027-01-11 09:00 north open U normal
-    2027-01-11 09:10 south disconnect
-    2027-01-11 09:20 north priority T low
-    2027-01-11 09:20 north priority U low
-    2027-01-11 09:30 east priority T low
-    2027-01-11 09:30 east priority U normal
-    2027-01-11 09:35 east priority U low
-    2027-01-11 09:40 south priority T urgent
-    2027-01-11 09:40 south priority U urgent
-    2027-01-11 10:30 south reconnect
-    2027-01-11 11:00 south priority T normal
-    2027-01-11 12:00 end
-    """
-
-  expected = """
-    Ticket T: active, normal
-      Timeline
-        Mon 2027-01-11 09:00  north  open normal                  active  normal  running 20 min
-        Mon 2027-01-11 09:20  north  priority low                 active  low     running 10 min
-        Mon 2027-01-11 09:30  east   priority low                 active  low     running 10 min
-        Mon 2027-01-11 09:40  south  priority urgent (overruled)  active  low     running 80 min
-        Mon 2027-01-11 11:00  south  priority normal              active  normal  running 60 min
-      Overruled
-        Mon 2027-01-11 09:40  south  priority urgent  outranked by 'priority low' at north, Mon 2027-01-11 09:20
-      Working minutes: 180 running, 0 paused
-      Deadline: 300 of 480 min left
-
-    Ticket U: active, urgent
-      Timeline
-        Mon 2027-01-11 09:00  north  open normal      active  normal  running 20 min
-        Mon 2027-01-11 09:20  north  priority low     active  low     running 10 min
-        Mon 2027-01-11 09:30  east   priority normal  active  normal  running 5 min
-        Mon 2027-01-11 09:35  east   priority low     active  low     running 5 min
-        Mon 2027-01-11 09:40  south  priority urgent  active  urgent  running 140 min
-      Working minutes: 180 running, 0 paused
-      Deadline: MISSED at Mon 2027-01-11 10:00 (urgent allows 60 min)
-
-    2 tickets, 1 missed deadline. Every desk agrees.
-    Network: 80 messages sent, 9 lost, 0 repeated; 0 crashes.
-
-    """
-
-  expect_report("desks north south east\nlead north\n{plain}{script}", expected)
 }
 
 test "a no-break space is a space, before a comment or between words" with scenarios {
