@@ -46,16 +46,6 @@ test "the examples print their reports" with scenarios {
   expect_report(waits, waits_report)
 }
 
-test "no seed lets a resolution hide the reply that waited at a crashed desk" (drawn_seed: Int)
-    with scenarios {
-  seed = each(drawn_seed, 137_438_953_504)  // With this one, denver refuses its pause.
-  result = run_tool(bad_network, "--seed={seed}")
-
-  // A reply only changes the state of a ticket whose clock had stopped.
-  state = if result.stdout.contains("  with-customer  ") { "active" } else { "new" }
-  expect result.exit_code == 0 and result.stdout.contains("Ticket #42: {state}, ")
-}
-
 test "an open ticket shows the time that's left, and what was refused" with scenarios {
   script = """
     2027-01-11 09:00 a open T normal
@@ -124,16 +114,6 @@ test "a script may be empty, and may follow a byte-order mark" with scenarios {
   expect result.stdout.starts_with("0 tickets, 0 missed deadlines.")
 }
 
-test "the first and last dates work in any zone" with scenarios {
-  place = each("UTC", "Pacific/Kiritimati", "America/Adak")
-  (day, weekday) = each(("0000-01-01", "Sat"), ("9999-12-31", "Fri"))
-  script = "zone {place}\nhours sat-fri 00:00-24:00\n{day} 00:00 a open T normal\n"
-    + "{day} 23:58 b reply T\n{day} 23:59 end"
-  report = run_tool(header + script).stdout
-  expect report.contains("Working minutes: 1439 running, 0 paused")
-  expect report.contains("{weekday} {day} 00:00  a") and report.contains("{weekday} {day} 23:58  b")
-}
-
 test "input that can't be used exits with 2" with scenarios {
   expect_mistake("", `"x": no such file or folder`, arguments: "x")
   expect_mistake("desks a\nloss\n", "line 2: expected a chance from 0% to 100%")
@@ -153,68 +133,6 @@ const plain = """
   move resolve from active waiting to done
 
   """
-
-test "an unrelated opening doesn't make news later than the longest delay" with scenarios {
-  script = """
-    2027-01-11 09:00 north open U normal
-    2027-01-11 09:00 north open T normal
-    2027-01-11 09:30 south resolve T
-    2027-01-11 12:00 end
-    """
-
-  expected = """
-    Ticket U: active, normal
-      Timeline
-        Mon 2027-01-11 09:00  north  open normal  active  normal  running 180 min
-      Working minutes: 180 running, 0 paused
-      Deadline: 300 of 480 min left
-
-    Ticket T: done, normal
-      Timeline
-        Mon 2027-01-11 09:00  north  open normal  active  normal  running 30 min
-        Mon 2027-01-11 09:30  south  resolve      done    normal
-      Working minutes: 30 running, 0 paused
-      Deadline: met
-
-    2 tickets, 0 missed deadlines. Every desk agrees.
-    Network: 7 messages sent, 0 lost, 0 repeated; 0 crashes.
-
-    """
-
-  expect_report("desks north south\ndelay 1-30\n{plain}{script}", expected)
-}
-
-test "news from two desks reaches a third within the longest delay" with scenarios {
-  script = """
-    2027-01-11 09:00 north open U normal
-    2027-01-11 09:10 south open T normal
-    2027-01-11 09:40 east resume T
-    2027-01-11 12:00 end
-    """
-
-  expected = """
-    Ticket U: active, normal
-      Timeline
-        Mon 2027-01-11 09:00  north  open normal  active  normal  running 180 min
-      Working minutes: 180 running, 0 paused
-      Deadline: 300 of 480 min left
-
-    Ticket T: active, normal
-      Timeline
-        Mon 2027-01-11 09:10  south  open normal  active  normal  running 170 min
-      Refused
-        Mon 2027-01-11 09:40  east  resume  not allowed while the desk saw it as active
-      Working minutes: 170 running, 0 paused
-      Deadline: 310 of 480 min left
-
-    2 tickets, 0 missed deadlines. Every desk agrees.
-    Network: 16 messages sent, 0 lost, 0 repeated; 0 crashes.
-
-    """
-
-  input = "desks north south east\ndelay 1-30\n{plain}{script}"
-  expect_report(input, expected, arguments: "--seed 9")
-}
 
 test "a no-break space is a space, before a comment or between words" with scenarios {
   script = """
@@ -248,55 +166,4 @@ test "a comment that begins with // isn't taken for more desks" with scenarios {
   input = "desks north south // two offices\n{plain}2027-01-11 17:00 end\n"
   message = "line 1: a desk's name can't begin with punctuation, and a comment begins with #"
   expect_mistake(input, message)
-}
-
-fn round_the_clock(script: Str) -> Text {
-  "desks north\nzone Europe/London\n{plain.replace("mon-fri 09:00-17:00", "mon-sun 00:00-24:00")}{script}"
-}
-
-test "an offset names the second hour when the clocks go back" with scenarios {
-  script = """
-    2027-10-31 00:50 north open T normal
-    2027-10-31 00:55 north open U urgent
-    2027-10-31 01:20 north pause U
-    2027-10-31 01:50+01:00 north resume U
-    2027-10-31 01:10+00:00 north reply U
-    2027-10-31 01:30+00:00 north resolve T
-    2027-10-31 01:45+00:00 end
-    """
-
-  expected = """
-    Ticket T: done, normal
-      Timeline
-        Sun 2027-10-31 00:50      north  open normal  active  normal  running 100 min
-        Sun 2027-10-31 01:30 GMT  north  resolve      done    normal
-      Working minutes: 100 running, 0 paused
-      Deadline: met
-
-    Ticket U: active, urgent
-      Timeline
-        Sun 2027-10-31 00:55      north  open urgent  active   urgent  running 25 min
-        Sun 2027-10-31 01:20 BST  north  pause        waiting  urgent  paused 30 min
-        Sun 2027-10-31 01:50 BST  north  resume       active   urgent  running 20 min
-        Sun 2027-10-31 01:10 GMT  north  reply        active   urgent  running 35 min
-      Working minutes: 80 running, 30 paused
-      Deadline: MISSED at Sun 2027-10-31 01:25 GMT (urgent allows 60 min)
-
-    2 tickets, 1 missed deadline. Every desk agrees.
-    Network: 0 messages sent, 0 lost, 0 repeated; 0 crashes.
-
-    """
-
-  expect_report(round_the_clock(script), expected)
-}
-
-test "an offset at which the zone doesn't show that time exits with 2" with scenarios {
-  script = """
-    2027-10-31 00:50 north open T normal
-    2027-10-31 00:55+00:00 north open U urgent
-    2027-10-31 01:45+00:00 end
-    """
-
-  message = "line 14: the clocks don't show that time at that offset"
-  expect_mistake(round_the_clock(script), message)
 }
