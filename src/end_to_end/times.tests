@@ -1,5 +1,5 @@
 // Office hours, zones and changes of the clocks, as the command reads and reports them.
-import server/scenarios
+import server/scenarios { CommandResult }
 import ../main { expect_mistake, expect_report, run_tool }
 import ./usual { usual_workflow }
 
@@ -80,4 +80,55 @@ test "an offset at which the zone doesn't show that time is a mistake" with scen
     """
 
   expect_mistake(input, "line 13: the clocks don't show that time at that offset")
+}
+
+test "a file from Windows is read, and its lunch break and holiday aren't worked" with scenarios {
+  input = """
+    desks north
+    hours mon-fri 09:00-12:30 13:30-17:00
+    holiday 2027-01-11
+    priority normal 480
+    state new running
+    state active running
+    state waiting paused
+    move pause from new active to waiting
+    reply to active
+    2027-01-08 11:00 north open T normal
+    2027-01-08 12:00 north pause T
+    2027-01-08 13:00 north reply T
+    2027-01-12 15:00 end
+    """
+
+  expected = """
+    Ticket T: active, normal
+      Timeline
+        Fri 2027-01-08 11:00  north  open normal  new      normal  running 60 min
+        Fri 2027-01-08 12:00  north  pause        waiting  normal  paused 30 min
+        Fri 2027-01-08 13:00  north  reply        active   normal  running 510 min
+      Working minutes: 570 running, 30 paused
+      Deadline: MISSED at Tue 2027-01-12 13:30 (normal allows 480 min)
+
+    1 ticket, 1 missed deadline. Every desk agrees.
+    Network: 0 messages sent, 0 lost, 0 repeated; 0 crashes.
+
+    """
+
+  file = "\u{feff}{input}\n".replace("\n", "\r\n")
+  expect run_tool(arguments: "desk.txt", files: [("desk.txt", file)])
+    == CommandResult { stdout: expected }
+}
+
+test "a time that the clocks skip is a mistake" with scenarios {
+  input = """
+    desks north
+    zone Europe/London
+    hours mon-sun 00:00-24:00
+    priority urgent 60
+    {usual_workflow}
+    2027-03-28 00:30 north open T urgent
+    2027-03-28 01:30 north resolve T
+    2027-03-28 03:00 end
+    """
+
+  expect_mistake(input, "line 12: the clocks skip that time")
 }
