@@ -1,11 +1,9 @@
-import ./history { Desk }
-import ./samples { ask, escalate, events_of, low, pause, resolve, urgent }
+import ./samples { Line, after_opening, ask, escalate, pause, resolve, urgent }
 import ./workflow { Action }
 
-// Desk 0 opens the ticket first. Returns the positions of each exchange's message and answer.
-fn outcome(lines: [(Desk, Action, [Size; 3])]) -> List<(Size, Size?)> {
-  events = events_of([(0, Action.open(low), [0, 0, 0])] + lines)
-  exchanges(events).map(exchange => (exchange.message, exchange.answer))
+// Returns the positions of each exchange's message and answer.
+fn outcome(lines: [Line]) -> List<(Size, Size?)> {
+  exchanges(after_opening(lines)).map(exchange => (exchange.message, exchange.answer))
 }
 
 test "an answer, a resolution and a listed move answer the customer, and nothing else does" {
@@ -20,7 +18,7 @@ test "messages share the first answer that saw them" {
 }
 
 test "an answer passes by a message that its desk hadn't seen" {
-  lines: List<(Desk, Action, [Size; 3])> = [
+  lines: List<Line> = [
     (1, :reply, [1, 0, 0]),
     (0, :reply, [1, 0, 0]),
     (0, :answer, [2, 0, 0]),

@@ -1,10 +1,9 @@
 import ./history { Desk }
-import ./samples { events_of, high, low, pause, urgent, vip }
-import ./workflow { Action }
+import ./samples { Line, after_opening, events_of, high, low, pause, urgent, vip }
 
-// Desk 0 opens the ticket first, as "high". Returns the priority after each of the other events.
-fn outcome(lines: [(Desk, Action, [Size; 3])], lead: Desk? = none) -> Text {
-  events = events_of([(0, Action.open(high), [0, 0, 0])] + lines)
+// Returns the priority after each line.
+fn outcome(lines: [Line], lead: Desk? = none) -> Text {
+  events = after_opening(lines, opened_as: high)
   choices_in_force(events, lead)[1..]
     .map(choice => {
       priority = events[choice else panic("it's open")].action.priority() else panic("a choice")
@@ -64,20 +63,14 @@ test "an opening at the lead doesn't outrank the choices that saw it" {
 }
 
 test "a priority that lost to the lead's returns if another desk replaces that without seeing it" {
-  lines: List<(Desk, Action, [Size; 3])> = [
-    (2, :prioritize(urgent), [1, 0, 0]),
-    (0, :prioritize(low), [1, 0, 0]),
-  ]
+  lines: List<Line> = [(2, :prioritize(urgent), [1, 0, 0]), (0, :prioritize(low), [1, 0, 0])]
   expect outcome(lines + [(1, :prioritize(vip), [2, 0, 0])], lead: 0) == "urgent low urgent"
   expect outcome(lines + [(1, :prioritize(vip), [2, 0, 1])], lead: 0) == "urgent low vip"
   expect outcome(lines + [(0, :prioritize(vip), [2, 0, 0])], lead: 0) == "urgent low vip"
 }
 
 test "agreeing with the lead keeps its choice in force, but an equal promise isn't agreement" {
-  lines: List<(Desk, Action, [Size; 3])> = [
-    (0, :prioritize(high), [1, 0, 0]),
-    (2, :prioritize(urgent), [1, 0, 0]),
-  ]
+  lines: List<Line> = [(0, :prioritize(high), [1, 0, 0]), (2, :prioritize(urgent), [1, 0, 0])]
   expect outcome(lines + [(1, :prioritize(high), [2, 0, 0])], lead: 0) == "high high high"
   expect outcome(lines + [(1, :prioritize(vip), [2, 0, 0])], lead: 0) == "high high urgent"
 }

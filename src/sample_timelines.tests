@@ -1,8 +1,8 @@
 // Generated histories and their timelines, for the tests of several modules.
 import ./calendar { Calendar, Minute }
-import ./history { Desk, Event, EventData, History }
+import ./history { Desk, Event, History }
 import ./samples {
-  ask, escalate, events_of, high, led_by, low, pause, reopen, resolve, resume, urgent, vip,
+  Line, ask, escalate, events_of, high, led_by, low, pause, reopen, resolve, resume, urgent, vip,
 }
 import ./timeline { Timeline, merge }
 import ./workflow { Action }
@@ -29,8 +29,8 @@ pub type Happening = act(SampleDesk, Pick, Gap) | tell(from: SampleDesk, to: Sam
 pub fn play(happenings: [Happening]) -> List<Event> {
   actions: List<Action> = [pause, ask, resume, escalate, resolve, reopen, :reply, :answer]
     + [low, high, vip, urgent].map(priority => Action.prioritize(priority))
-  var events = events_of([(0, :open(high), [0, 0, 0])]), now = 0
-  var versions: List<List<Size>> = List.filled(3, [1, 0, 0])
+  var lines: List<Line> = [(0, :open(high), [0, 0, 0])], times: List<Minute> = [0], now = 0
+  var versions = List<[Size; 3]>.filled(3, [1, 0, 0])
   for happening in happenings {
     match happening {
       :tell(from, to) => for desk in 0..3 {
@@ -38,21 +38,12 @@ pub fn play(happenings: [Happening]) -> List<Event> {
       }
       :act(desk, pick, gap) => {
         now += gap
-        seen = versions[desk]
-        events.push(Frozen.of(EventData {
-          ticket: "T",
-          action: actions[pick],
-          at: now,
-          rank: events.size,
-          desk,
-          number: seen[desk],
-          seen,
-        }))
-
+        lines.push((desk, actions[pick], versions[desk]))
+        times.push(now)
         versions[desk][desk] += 1
       }
     }
   }
 
-  events
+  events_of(lines, times)
 }

@@ -1,4 +1,5 @@
 // A workflow and short histories, for the tests of several modules.
+import ./calendar { Minute }
 import ./history { Desk, Event, EventData }
 import ./workflow { Action, Move, Priority, State, Workflow }
 
@@ -26,16 +27,18 @@ pub const ask =
 pub const resolve =
   Action.move(Move { name: "resolve", from: ["active", "escalated", "waiting"], to: resolved })
 
-// Builds a history of three desks, a minute apart. Each line has a desk, its action, and how many
-// events of each desk it had seen.
-pub fn events_of(lines: [(Desk, Action, [Size; 3])]) -> List<Event> {
+// A desk, its action, and how many events of each of three desks it had seen.
+pub type Line = (Desk, Action, [Size; 3])
+
+// Builds a history, with a time for each line. By default they're a minute apart, from 0.
+pub fn events_of(lines: [Line], times: [Minute]? = none) -> List<Event> {
   var events = List<Event>()
-  for at, (desk, action, seen) in lines {
+  for position, (desk, action, seen) in lines {
     events.push(Frozen.of(EventData {
       ticket: "T",
       action,
-      at,
-      rank: at,
+      at: if times is some(given) { given[position] } else { position },
+      rank: position,
       desk,
       number: seen[desk],
       seen: copy seen[..],
@@ -43,4 +46,15 @@ pub fn events_of(lines: [(Desk, Action, [Size; 3])]) -> List<Event> {
   }
 
   events
+}
+
+// Desk 0 opens the ticket first, so the lines' events are at positions 1 and up.
+pub fn after_opening(lines: [Line], opened_as: Priority = low) -> List<Event> {
+  events_of([(0, Action.open(opened_as), [0, 0, 0])] + lines)
+}
+
+// Desk 0 takes every action, each at its own time.
+pub fn at_one_desk(actions: [(Minute, Action)]) -> List<Event> {
+  lines = List<Line>.filled_by(actions.size, i => (0, actions[i].1, [i, 0, 0]))
+  events_of(lines, times: actions.map(((at, _)) => at))
 }

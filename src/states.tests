@@ -1,10 +1,10 @@
 import ./history { Desk }
-import ./samples { escalate, events_of, led_by, low, pause, reopen, resolve, resume }
+import ./samples { Line, after_opening, escalate, led_by, pause, reopen, resolve, resume }
 import ./workflow { Action }
 
-// Desk 0 opens the ticket first. Returns the state after each of the other events.
-fn outcome(lines: [(Desk, Action, [Size; 3])], lead: Desk? = none) -> Text {
-  events = events_of([(0, Action.open(low), [0, 0, 0])] + lines)
+// Returns the state after each line.
+fn outcome(lines: [Line], lead: Desk? = none) -> Text {
+  events = after_opening(lines)
   rulings = rule_on(led_by(lead), events)
   described = List<Text>.filled_by(events.size, position => {
     state = rulings[position].state.name
@@ -68,11 +68,7 @@ test "an answer changes no state, overrules nothing and isn't overruled" {
 }
 
 test "the lead's move stands from any merged state, and the others' are judged from where it led" {
-  lines: List<(Desk, Action, [Size; 3])> = [
-    (1, resolve, [1, 0, 0]),
-    (0, pause, [1, 0, 0]),
-    (2, resolve, [1, 0, 0]),
-  ]
+  lines: List<Line> = [(1, resolve, [1, 0, 0]), (0, pause, [1, 0, 0]), (2, resolve, [1, 0, 0])]
   expect outcome(lines, lead: 0) == "resolved waiting resolved"
   expect outcome(lines, lead: 1) == "resolved resolved(not allowed) resolved(not allowed)"
   expect outcome(lines, lead: 2) == "resolved resolved(not allowed) resolved"

@@ -1,13 +1,13 @@
 import ./history { Desk }
 import ./sample_timelines { Happening, SampleDesk, play, timeline_of }
 import ./samples {
-  escalate, events_of, high, low, pause, reopen, resolve, resolved, resume, support, urgent, vip,
+  Line, after_opening, at_one_desk, escalate, events_of, high, low, pause, reopen, resolve,
+  resolved, resume, support, urgent, vip,
 }
 import ./workflow { Action, Move }
 
 test "a concurrent pause, raise and resolution all take effect" {
-  events = events_of([
-    (0, :open(low), [0, 0, 0]),
+  events = after_opening([
     (0, pause, [1, 0, 0]),
     (1, :prioritize(urgent), [1, 0, 0]),
     (2, resolve, [1, 0, 0]),
@@ -25,61 +25,52 @@ test "a ticket has no timeline until its opening is known" {
   expect timeline_of(events, 5)?.tally == Tally { running: 5 }
 }
 
-// Desk 0 opens the ticket first, and the run ends after 7 working minutes.
-fn after_opening(lines: [(Desk, Action, [Size; 3])]) -> Timeline {
-  timeline_of(events_of([(0, Action.open(low), [0, 0, 0])] + lines), 7) else panic("it's open")
+// The run ends after 7 working minutes.
+fn outcome(lines: [Line], lead: Desk? = none) -> Timeline {
+  timeline_of(after_opening(lines), 7, lead) else panic("it's open")
 }
 
 test "an overruled pause or resolution stops no minutes" {
-  timeline = after_opening([(0, each(pause, resolve), [1, 0, 0]), (1, :reply, [1, 0, 0])])
+  timeline = outcome([(0, each(pause, resolve), [1, 0, 0]), (1, :reply, [1, 0, 0])])
   expect timeline.tally == Tally { running: 7 }
 }
 
 test "an earlier pause beats a resolution that the workflow doesn't allow after it" {
   close = Action.move(Move { name: "close", from: ["active"], to: resolved })
-  timeline = after_opening([(0, pause, [1, 0, 0]), (1, close, [1, 0, 0])])
+  timeline = outcome([(0, pause, [1, 0, 0]), (1, close, [1, 0, 0])])
   expect timeline.steps[2].overruling == :not_allowed
   expect timeline.tally == Tally { running: 1, paused: 6 }
 }
 
 test "an overruled move still overrules a pause" {
-  timeline =
-    after_opening([(0, escalate, [1, 0, 0]), (1, escalate, [1, 0, 0]), (0, pause, [2, 0, 0])])
+  timeline = outcome([(0, escalate, [1, 0, 0]), (1, escalate, [1, 0, 0]), (0, pause, [2, 0, 0])])
   expect timeline.steps[2].overruling == :not_allowed
   expect timeline.steps[3].overruling == :kept_running(2)
 }
 
 test "a move that changed nothing still overrules the lead's pause or resolution" {
-  events = events_of([
-    (0, :open(low), [0, 0, 0]),
+  lines: List<Line> = [
     (0, each(pause, resolve), [1, 0, 0]),
     (1, pause, [1, 0, 0]),
     (1, resume, [1, 1, 0]),
     (0, :reply, [2, 0, 0]),
-  ])
+  ]
 
-  steps = timeline_of(events, 7, lead: 0)?.steps else panic("it's open")
+  steps = outcome(lines, lead: 0).steps
   expect steps[3].state == steps[2].state
   expect steps[1].overruling == :kept_running(3)
 }
 
 test "resolved time before a reopening is paused" {
-  timeline = after_opening([(0, resolve, [1, 0, 0]), (0, reopen, [2, 0, 0])])
+  timeline = outcome([(0, resolve, [1, 0, 0]), (0, reopen, [2, 0, 0])])
   expect timeline.tally == Tally { running: 6, paused: 1 }
 }
 
 test "a raise restarts nothing, but doesn't make a ticket late that's resolved in the same minute" {
-  var events = events_of([
-    (0, :open(low), [0, 0, 0]),
-    (0, :prioritize(urgent), [1, 0, 0]),
-    (0, resolve, [2, 0, 0]),
-  ])
-
-  events[1].edit_value(event => { event.at = 5 })
-  events[2].edit_value(event => { event.at = 6 })
-  expect timeline_of(events, 7)?.tally == Tally { running: 6, missed_at: 5 }
-  events[2].edit_value(event => { event.at = 5 })
-  expect timeline_of(events, 7)?.tally == Tally { running: 5 }
+  raised: List<(Minute, Action)> = [(0, :open(low)), (5, :prioritize(urgent))]
+  expect timeline_of(at_one_desk(raised + [(6, resolve)]), 7)?.tally
+    == Tally { running: 6, missed_at: 5 }
+  expect timeline_of(at_one_desk(raised + [(5, resolve)]), 7)?.tally == Tally { running: 5 }
 }
 
 // The model, which follows the rules as README.md words them.

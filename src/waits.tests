@@ -1,6 +1,6 @@
-import ./history { Desk, Event }
+import ./history { Event }
 import ./sample_timelines { Gap, Happening, part_time, play, timeline_of }
-import ./samples { active, events_of, high, low, pause, urgent, vip }
+import ./samples { Line, active, at_one_desk, events_of, high, low, pause, urgent, vip }
 import ./workflow { Action, Priority }
 
 fn steps_of(events: [Event], now: Minute) -> List<Step> {
@@ -9,14 +9,8 @@ fn steps_of(events: [Event], now: Minute) -> List<Step> {
 
 // One desk takes the actions. Returns each wait's length, and the minute in which it was missed.
 fn outcome(lines: [(Minute, Action)], now: Minute) -> List<(Int, Minute?)> {
-  var events = events_of(
-    List<(Desk, Action, [Size; 3])>.filled_by(lines.size, i => (0, lines[i].1, [i, 0, 0]))
-  )
-  for i, (at, _) in lines {
-    events[i].edit_value(event => { event.at = at })
-  }
-
-  measure(part_time(now), steps_of(events, now), now).map(wait => (wait.minutes, wait.miss?.at))
+  steps = steps_of(at_one_desk(lines), now)
+  measure(part_time(now), steps, now).map(wait => (wait.minutes, wait.miss?.at))
 }
 
 test "exactly the promised minutes is met, and a pause doesn't stop a wait" {
@@ -43,7 +37,7 @@ test "a longer promise doesn't undo a miss, but lateness is judged after a minut
 
 test "100,000 overlapping waits are measured within a test's time limit" {
   count = 100_000
-  var lines = List<(Desk, Action, [Size; 3])>()
+  var lines = List<Line>()
   for i in 0..count { lines.push((1, :reply, [0, i, 0])) }
   for i in 0..count { lines.push((0, :answer, [i, i + 1, 0])) }
   priority = Priority { ..low, answer_promise: 2 * count }
