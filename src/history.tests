@@ -1,6 +1,5 @@
 import random
-
-type Few = Int where 0 <= it <= 3
+import ./samples { Few }
 
 fn reply(at: Minute, rank: Size, desk: Desk, seen: Version = []) -> Event {
   Frozen.of(EventData { ticket: "T", action: :reply, at, rank, desk, number: 0, seen })

@@ -1,13 +1,12 @@
-import ./samples { escalate, high, led_by, low, pause, reopen, resolve, resume, urgent }
+import ./samples { SampleAction, SampleDesk, high, led_by, low }
 import ./states
 
-type SampleDesk = Int where 0 <= it <= 2
 type Ticket = first | second
-type Pick = Int where 0 <= it <= 10
 
 // A number picks one of the messages in flight.
 type Happening =
-  | act(SampleDesk, Ticket, Pick)
+  | open(SampleDesk, Ticket)
+  | act(SampleDesk, Ticket, SampleAction)
   | deliver(u8)
   | repeat(u8)
   | lose(u8)
@@ -60,15 +59,14 @@ fn Desks.settle(edit self) {
 }
 
 fn play(happenings: [Happening], lead: Desk? = none) -> Desks {
-  actions: List<Action> = [pause, resume, escalate, resolve, reopen, :reply, :answer, :open(low)]
-    + [low, high, urgent].map(priority => Action.prioritize(priority))
   var desks = Desks { lead }
   desks.act(0, "first", :open(high))
   desks.settle()
   desks.act(1, "second", :open(low))
   for happening in happenings {
     match happening {
-      :act(desk, ticket, pick) => desks.act(desk, ticket.name, actions[pick])
+      :open(desk, ticket) => desks.act(desk, ticket.name, :open(low))
+      :act(desk, ticket, drawn) => desks.act(desk, ticket.name, drawn.action)
       :deliver(number) => if desks.pick(number) is some(envelope) { desks.deliver(envelope) }
       :repeat(number) => if desks.pick(number) is some(envelope) {
         desks.in_flight += [envelope, envelope]

@@ -1,7 +1,5 @@
 import ./history { EventData }
-import ./samples { pause }
-
-type Few = Int where 0 <= it <= 3
+import ./samples { Few, pause }
 
 test "the two passes agree with comparing each pair, even of events that no desk would make" (
   lines: List<(Bool, Few, Few, List<Few>)>,

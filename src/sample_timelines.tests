@@ -1,11 +1,8 @@
 // Generated histories and their timelines, for the tests of several modules.
 import ./calendar { Calendar, Minute }
 import ./history { Desk, Event, History }
-import ./samples {
-  Line, ask, escalate, events_of, high, led_by, low, pause, reopen, resolve, resume, urgent, vip,
-}
+import ./samples { Line, SampleAction, SampleDesk, events_of, high, led_by }
 import ./timeline { Timeline, merge }
-import ./workflow { Action }
 
 // The office is open for the first 7 minutes of every 10.
 pub fn part_time(end: Minute) -> Calendar {
@@ -20,15 +17,11 @@ pub fn timeline_of(events: [Event], now: Minute, lead: Desk? = none) -> Timeline
   merge(led_by(lead), part_time(now), history, now)
 }
 
-pub type SampleDesk = Int where 0 <= it <= 2
 pub type Gap = Int where 0 <= it <= 6
-pub type Pick = Int where 0 <= it <= 11
-pub type Happening = act(SampleDesk, Pick, Gap) | tell(from: SampleDesk, to: SampleDesk)
+pub type Happening = act(SampleDesk, SampleAction, Gap) | tell(from: SampleDesk, to: SampleDesk)
 
 // Desks take any action here, even one that their own view of the ticket wouldn't allow.
 pub fn play(happenings: [Happening]) -> List<Event> {
-  actions: List<Action> = [pause, ask, resume, escalate, resolve, reopen, :reply, :answer]
-    + [low, high, vip, urgent].map(priority => Action.prioritize(priority))
   var lines: List<Line> = [(0, :open(high), [0, 0, 0])], times: List<Minute> = [0], now = 0
   var versions = List<[Size; 3]>.filled(3, [1, 0, 0])
   for happening in happenings {
@@ -36,9 +29,9 @@ pub fn play(happenings: [Happening]) -> List<Event> {
       :tell(from, to) => for desk in 0..3 {
         versions[to][desk] = max(versions[to][desk], versions[from][desk])
       }
-      :act(desk, pick, gap) => {
+      :act(desk, drawn, gap) => {
         now += gap
-        lines.push((desk, actions[pick], versions[desk]))
+        lines.push((desk, drawn.action, versions[desk]))
         times.push(now)
         versions[desk][desk] += 1
       }

@@ -27,6 +27,27 @@ pub const ask =
 pub const resolve =
   Action.move(Move { name: "resolve", from: ["active", "escalated", "waiting"], to: resolved })
 
+// Drawn tests take their desks and actions from these.
+pub type SampleDesk = Int where 0 <= it <= 2
+
+pub table SampleAction | action: Action {
+  pause                | pause
+  ask                  | ask
+  resume               | resume
+  escalate             | escalate
+  resolve              | resolve
+  reopen               | reopen
+  reply                | :reply
+  answer               | :answer
+  make_low             | :prioritize(low)
+  make_high            | :prioritize(high)
+  make_vip             | :prioritize(vip)
+  make_urgent          | :prioritize(urgent)
+}
+
+// With so few values, drawn ones often tie.
+pub type Few = Int where 0 <= it <= 3
+
 // A desk, its action, and how many events of each of three desks it had seen.
 pub type Line = (Desk, Action, [Size; 3])
 

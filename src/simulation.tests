@@ -1,6 +1,6 @@
 import ./office { Office }
 import ./sample_timelines { part_time }
-import ./samples { escalate, high, led_by, low, pause, reopen, resolve, resume, support, urgent }
+import ./samples { SampleAction, SampleDesk, led_by, low, pause, resolve, support }
 import ./scenario { Command }
 import ./states
 import ./timeline
@@ -138,31 +138,33 @@ test "desks that reconnect in the same minute fetch what they missed just once" 
   expect together.traffic == play(script, faults).traffic
 }
 
-type SampleDesk = Int where 0 <= it <= 2
 type Short = Int where 0 <= it <= 12
-type Pick = Int where 0 <= it <= 13
+type Outage = crash | restart | disconnect | reconnect
+type SampleCommand = act(SampleAction) | outage(Outage)
 
-// Each line has a wait, a desk and a pick of command. No two are in the same minute.
-fn script_of(lines: [(Short, SampleDesk, Pick)]) -> List<(Minute, Desk, Command)> {
+// Each line begins with a wait. No two are in the same minute.
+type SampleScript = List<(Short, SampleDesk, SampleCommand)>
+
+fn script_of(lines: SampleScript) -> List<(Minute, Desk, Command)> {
   var script = List<(Minute, Desk, Command)>(), now = 0
-  for (wait, desk, pick) in lines {
-    commands: List<Command> = [
-      :crash,
-      :restart,
-      :disconnect([(desk + 1) % 3]),
-      :reconnect([0, 1, 2]),
-    ]
-      + [pause, resume, escalate, resolve, reopen, :reply, :answer].map(action => act(action))
-      + [low, high, urgent].map(priority => act(:prioritize(priority)))
+  for (wait, desk, drawn) in lines {
+    command: Command = match drawn {
+      :act(sample) => act(sample.action)
+      :outage(:crash) => :crash
+      :outage(:restart) => :restart
+      :outage(:disconnect) => :disconnect([(desk + 1) % 3])
+      :outage(:reconnect) => :reconnect([0, 1, 2])
+    }
+
     now += wait + 1
-    script.push((now, desk, commands[pick]))
+    script.push((now, desk, command))
   }
 
   script
 }
 
 test "whatever goes wrong, the desks agree, and every action is recorded once or refused" (
-  lines: List<(Short, SampleDesk, Pick)>,
+  lines: SampleScript,
   chances: (Percent, Percent, Percent),
   delay: Short,
   seed: Int,
@@ -197,7 +199,7 @@ fn Trouble.faults(self) -> Faults {
 }
 
 test "whatever goes wrong, the desks show the same waits, and none is unanswered once resolved" (
-  lines: List<(Short, SampleDesk, Pick)>,
+  lines: SampleScript,
   trouble: Trouble,
   seed: Int,
 ) {
@@ -220,7 +222,7 @@ test "whatever goes wrong, the desks show the same waits, and none is unanswered
 }
 
 test "whichever desk leads, the desks agree, and its priorities stand but it hides no reply" (
-  lines: List<(Short, SampleDesk, Pick)>,
+  lines: SampleScript,
   trouble: Trouble,
   seed: Int,
 ) {
@@ -251,7 +253,7 @@ test "whichever desk leads, the desks agree, and its priorities stand but it hid
 fn long_after(script: [(Minute, Desk, Command)]) -> Minute { (script.last()?.0 else 0) + 5000 }
 
 test "the desks fall silent once they've done what they can, whatever is still broken" (
-  lines: List<(Short, SampleDesk, Pick)>,
+  lines: SampleScript,
   trouble: Trouble,
   seed: Int,
 ) {
@@ -263,7 +265,7 @@ test "the desks fall silent once they've done what they can, whatever is still b
 }
 
 test "a line that mends no link makes no desk send anything" (
-  lines: List<(Short, SampleDesk, Pick)>,
+  lines: SampleScript,
   trouble: Trouble,
   seed: Int,
 ) {
@@ -285,7 +287,7 @@ test "a line that mends no link makes no desk send anything" (
 }
 
 test "once a script has mended its outages, the desks catch up without waiting for the end" (
-  lines: List<(Short, SampleDesk, Pick)>,
+  lines: SampleScript,
   trouble: Trouble,
   seed: Int,
 ) {

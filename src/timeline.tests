@@ -1,8 +1,8 @@
 import ./history { Desk }
-import ./sample_timelines { Happening, SampleDesk, play, timeline_of }
+import ./sample_timelines { Happening, play, timeline_of }
 import ./samples {
-  Line, after_opening, at_one_desk, escalate, events_of, high, low, pause, reopen, resolve,
-  resolved, resume, support, urgent, vip,
+  Line, SampleDesk, after_opening, at_one_desk, escalate, events_of, high, low, pause, reopen,
+  resolve, resolved, resume, support, urgent, vip,
 }
 import ./workflow { Action, Move }
 
