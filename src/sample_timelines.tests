@@ -1,15 +1,8 @@
 // Generated histories and their timelines, for the tests of several modules.
-import ./calendar { Calendar, Minute }
+import ./calendar { Minute }
 import ./history { Desk, Event, History }
-import ./samples { Line, SampleAction, SampleDesk, events_of, high, led_by }
+import ./samples { Line, SampleAction, SampleDesk, events_of, high, led_by, part_time }
 import ./timeline { Timeline, merge }
-
-// The office is open for the first 7 minutes of every 10.
-pub fn part_time(end: Minute) -> Calendar {
-  var calendar = Calendar()
-  for start in 0..end by 10 { calendar.add_shift(start, start + 7) }
-  calendar
-}
 
 pub fn timeline_of(events: [Event], now: Minute, lead: Desk? = none) -> Timeline? {
   var history = History()

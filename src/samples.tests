@@ -1,5 +1,5 @@
-// A workflow and short histories, for the tests of several modules.
-import ./calendar { Minute }
+// A workflow, a calendar and short histories, for the tests of several modules.
+import ./calendar { Calendar, Minute }
 import ./history { Desk, Event, EventData }
 import ./workflow { Action, Move, Priority, State, Workflow }
 
@@ -26,6 +26,13 @@ pub const ask =
 
 pub const resolve =
   Action.move(Move { name: "resolve", from: ["active", "escalated", "waiting"], to: resolved })
+
+// The office is open for the first 7 minutes of every 10.
+pub fn part_time(end: Minute) -> Calendar {
+  var calendar = Calendar()
+  for start in 0..end by 10 { calendar.add_shift(start, start + 7) }
+  calendar
+}
 
 // Drawn tests take their desks and actions from these.
 pub type SampleDesk = Int where 0 <= it <= 2

@@ -1,6 +1,5 @@
 import ./office { Office }
-import ./sample_timelines { part_time }
-import ./samples { SampleAction, SampleDesk, led_by, low, pause, resolve, support }
+import ./samples { SampleAction, SampleDesk, led_by, low, part_time, pause, resolve, support }
 import ./scenario { Command }
 import ./states
 import ./timeline

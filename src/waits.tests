@@ -1,6 +1,6 @@
 import ./history { Event }
-import ./sample_timelines { Gap, Happening, part_time, play, timeline_of }
-import ./samples { Line, active, at_one_desk, events_of, high, low, pause, urgent, vip }
+import ./sample_timelines { Gap, Happening, play, timeline_of }
+import ./samples { Line, active, at_one_desk, events_of, high, low, part_time, pause, urgent, vip }
 import ./workflow { Action, Priority }
 
 fn steps_of(events: [Event], now: Minute) -> List<Step> {
