@@ -183,7 +183,7 @@ Proved of a ticket's waits (`waits.measure`), for any timeline:
 Proved of the calendar (`Office.calendar`), over the period that it's asked for:
 - A minute is a working one exactly if its local time is within the office's hours, and not on a
   holiday. The proof takes each minute's offset from UTC, and the library's dates, as given. Those are
-  only tested, around six awkward changes of the clocks.
+  only tested, around ten awkward changes of the clocks.
 
 Proved of one desk (`Replica`, `Node` and `History`):
 - It takes an action exactly if its own view of the ticket allows it, so it never refuses a reply. It

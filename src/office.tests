@@ -1,4 +1,5 @@
 import tzdata
+import ./sample_zones { ClockChange }
 
 const london = tzdata.load("Europe/London") else panic("London has a zone")
 
@@ -67,22 +68,12 @@ test "no two minutes are shown alike, wherever the clocks have gone back" {
   }
 }
 
-// Each of these starts shortly before an awkward change of the clocks.
-table Change  | place: Str            | date: Str {
-  forward     | "Europe/London"       | "2027-03-27"
-  back        | "Europe/London"       | "2027-10-30"
-  at_midnight | "America/Santiago"    | "2027-04-03"
-  half_hour   | "Australia/Lord_Howe" | "2027-10-02"
-  lost_day    | "Pacific/Apia"        | "2011-12-29"
-  odd_seconds | "Africa/Monrovia"     | "1972-01-06"
-}
-
 test "a minute is worked if the office's clocks show a time within its hours" (
-  change: Change,
+  change: ClockChange,
   hours: List<Hours>,
   starts_with_holiday: Bool,
 ) {
-  var office = Office { zone: tzdata.load(change.place) else panic("a known zone"), hours }
+  var office = Office { zone: change.zone(), hours }
   if starts_with_holiday { office.holidays.add(local(change.date, 0, 0).date) }
   from = office.at(change.date, 12)
   calendar = office.calendar(from, from + 2000)

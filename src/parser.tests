@@ -1,4 +1,4 @@
-import tzdata
+import ./sample_zones { ClockChange }
 
 const header = """
   desks a b c
@@ -112,29 +112,15 @@ fn minute_named(place: Str, date_and_time: Str) -> Minute? {
   parse("{text}{date_and_time} end").end catch _ { none }
 }
 
-// The clocks change on each of these days, or the next.
-table Change  | place: Str            | date: Str {
-  forward     | "Europe/London"       | "2027-03-28"
-  back        | "Europe/London"       | "2027-10-31"
-  behind_utc  | "America/New_York"    | "2027-11-07"
-  at_midnight | "America/Santiago"    | "2027-04-04"
-  half_hours  | "America/St_Johns"    | "2027-11-07"
-  by_half     | "Australia/Lord_Howe" | "2027-04-03"
-  same_name   | "Europe/Moscow"       | "2014-10-25"
-  lost_day    | "Pacific/Apia"        | "2011-12-30"
-}
-
 type Nearby = Int where -150 <= it <= 150
 
 test "a time with an offset names its minute if the zone is then at that offset, and else none" (
-  change: Change,
   distance: Nearby,
 ) {
-  place = tzdata.load(change.place) else panic("a known zone")
-  midnight = time.parse("{change.date}T00:00:00Z") else panic("a valid date")
-  changed = place.next_change(midnight) else panic("the clocks change")
-  moment = changed + Duration.from_seconds(distance * 60)
-  actual = place.offset_at(moment).seconds
+  // No offset fits a zone that's at odd seconds, as this file's last test shows.
+  change = each(ClockChange.all.filter(other => other != :odd_seconds))
+  moment = change.moment() + Duration.from_seconds(distance * 60)
+  actual = change.zone().offset_at(moment).seconds
   seconds = actual + 60 * each(0, -1, 30, -30, 60, -60)
   written = zone.Offset { seconds, name: "" }.format("%F %H:%M%:z", moment)
   expected: Minute? = if seconds == actual { moment.seconds() / 60 } else { none }
