@@ -66,14 +66,23 @@ test "a mistake is reported with its line" {
 
 const bad_network: Str = embed "../examples/bad-network.txt"  // It has every kind of declaration.
 
-test "no kind of line takes a comment with no space after its # for more of its own words" {
+// Adds the ending to each line in turn, apart from those that are blank or have a real comment.
+fn expect_every_line_refuses(ending: Str) {
   lines = each(whole[..], bad_network).lines()
-  comment = each("#note", "#two words")
   for index, line in lines {
     if line.is_blank() or line.contains("# ") { continue }
-    text = lines[..index + 1].join("\n") + " {comment}\n" + lines[index + 1..].join("\n")
+    text = lines[..index + 1].join("\n") + " {ending}\n" + lines[index + 1..].join("\n")
     expect parse(text) fails ParseError { line: index + 1, .. }
   }
+}
+
+test "no kind of line takes a comment with no space after its # for more of its own words" {
+  expect_every_line_refuses(each("#note", "#two words"))
+}
+
+test "no kind of line takes a comment in another style for more of its own words" {
+  mark = each(`!"$%&'()*+,-./:;<=>?@[\]^_{|}~`.char_list() + ['`'])
+  expect_every_line_refuses(each("{mark} note", "{mark}{mark}note", "\u{200b}# note", "x# note"))
 }
 
 // These are all of Unicode's category Zs, apart from the plain space.
@@ -85,17 +94,6 @@ test "every space separator reads as a plain space, on every kind of line" {
   space = each(spaces.char_list())
   for line in text.lines() {
     expect Words(" {line} # a note".replace(" ", "{space}")) == Words(line)
-  }
-}
-
-test "no kind of line takes a comment in another style for more of its own words" {
-  lines = each(whole[..], bad_network).lines()
-  mark = each(`!"$%&'()*+,-./:;<=>?@[\]^_{|}~`.char_list() + ['`'])
-  comment = each("{mark} note", "{mark}{mark}note", "\u{200b}# note", "x# note")
-  for index, line in lines {
-    if line.is_blank() or line.contains("# ") { continue }
-    text = lines[..index + 1].join("\n") + " {comment}\n" + lines[index + 1..].join("\n")
-    expect parse(text) fails ParseError { line: index + 1, .. }
   }
 }
 
