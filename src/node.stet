@@ -1,9 +1,10 @@
 // The rules that each desk follows to keep the others up to date. A node does no input or output:
 // each call returns the messages to send, and any of them may be lost, late or repeated.
 //
-// A new event goes straight to every peer, and waits there for any that it saw but overtook. To
-// mend what that misses, a node keeps polling each peer until the peer says that it holds all that
-// the node does, including other desks' events.
+// A new event goes straight to every peer. If it gets there early, ahead of one that it saw, the
+// peer keeps it or drops it, as its `early_news` says. To mend whatever is dropped or lost, a node
+// keeps polling each peer until the peer says that it holds all that the node does, including other
+// desks' events.
 import ./calendar { Minute }
 import ./history { Desk, Event, EventId, Version }
 import ./replica { Replica, covers }
@@ -19,11 +20,16 @@ spec fn Envelope.carries(self, event: Event) -> Bool {
   @message is :events(events) and events.has(event)
 }
 
+// The desks agree in the end either way. A kept event is stored as soon as all that it saw has
+// arrived, while a dropped one has to be sent again after a poll.
+pub type EarlyNews = keep | drop
+
 pub type Node {
   pub readonly replica: Replica,
+  pub early_news: EarlyNews,
   confirmed: List<Version>,  // what each peer has said that it holds. A crash loses this.
 
-  // Events that came ahead of one that they saw, listed under that one. A crash loses these too.
+  // The early events that it has kept, each under one that it waits for. A crash loses these too.
   early: Map<EventId, List<Event>> = Map(),
 }
   // No message makes a desk lose an event.
@@ -33,14 +39,16 @@ spec fn Node.has_received(self, event: Event) -> Bool {
   @replica.holds(event) or any _, waiting in @early { waiting.has(event) }
 }
 
-pub fn Node.new(desk: Desk, desk_count: Size) -> Node { Node.restore(Replica(desk, desk_count)) }
+pub fn Node.new(desk: Desk, desk_count: Size, early_news: EarlyNews) -> Node {
+  Node.restore(Replica(desk, desk_count), early_news)
+}
 
 // Starts a node from what it had saved.
-pub fn Node.restore(take replica: Replica) -> Node {
+pub fn Node.restore(take replica: Replica, early_news: EarlyNews) -> Node {
   claim identical(result.replica, old replica) and result.early.is_empty()
 
   desk_count = replica.version().size
-  Node { replica, confirmed: List.filled(desk_count, List.filled(desk_count, 0)) }
+  Node { replica, early_news, confirmed: List.filled(desk_count, List.filled(desk_count, 0)) }
 }
 
 // The event is saved before anything is sent, so a crash can't make a desk reuse its number.
@@ -65,9 +73,8 @@ pub fn Node.act(
   @peers().map(peer => @envelope(peer, :events([event])))
 }
 
-// Returns the answer, if there is one. Where messages can't overtake each other, an early event
-// isn't kept, since what it's missing isn't on its way.
-pub fn Node.receive(edit self, envelope: Envelope, can_overtake: Bool = true) -> Envelope? {
+// Returns the answer, if there is one.
+pub fn Node.receive(edit self, envelope: Envelope) -> Envelope? {
   // It learns only the events in its messages, and passes on only ones that it holds.
   claim every event: Event {
     if @has_received(event) { (old self).has_received(event) or envelope.carries(event) }
@@ -87,14 +94,14 @@ pub fn Node.receive(edit self, envelope: Envelope, can_overtake: Bool = true) ->
       if missing.is_empty() { none } else { @envelope(peer, :events(missing)) }
     }
     :events(events) => {
-      for event in events { @take_in(event, can_overtake) }
+      for event in events { @take_in(event) }
       none
     }
   }
 }
 
-// Stores an event, and then any that were waiting for it. An early one waits in its turn.
-fn Node.take_in(edit self, event: Event, can_overtake: Bool) {
+// Stores an event, and then any that were waiting for it. Any of them may still be early.
+fn Node.take_in(edit self, event: Event) {
   claim every other: Event {
     if @has_received(other) { (old self).has_received(other) or other == event }
   }
@@ -109,7 +116,7 @@ fn Node.take_in(edit self, event: Event, can_overtake: Bool) {
     }
 
     if @replica.first_missing(next.seen) is some(awaited) {
-      if can_overtake { @early.get_or_insert(awaited, []).push(next) }
+      if @early_news == :keep { @early.get_or_insert(awaited, []).push(next) }
     } else {
       @replica.accept(next)
       if @early.swap_remove(next.id()) is some(freed) { offered += freed }

@@ -20,7 +20,7 @@ type Happening =
 type Recorded { ticket: Text, action: Action, desk: Desk, held: List<Event> }
 
 type Desks {
-  nodes: List<Node> = List.filled_by(3, desk => Node(desk, 3)),
+  nodes: List<Node> = List.filled_by(3, desk => Node(desk, 3, :keep)),
   in_flight: List<Envelope> = [],
   recorded: List<Recorded> = [],
   now: Minute = 0,
@@ -43,6 +43,10 @@ fn Desks.deliver(edit self, envelope: Envelope) {
   if @nodes[envelope.to].receive(envelope) is some(answer) { @in_flight.push(answer) }
 }
 
+fn Desks.crash(edit self, desk: Desk) {
+  @nodes[desk] = Node.restore(@nodes[desk].replica, @nodes[desk].early_news)
+}
+
 fn Desks.pick(edit self, number: u8) -> Envelope? {
   if @in_flight.is_empty() { return none }
   @in_flight.remove(Int(number) % @in_flight.size)
@@ -58,8 +62,9 @@ fn Desks.settle(edit self) {
   expect @nodes.all(node => node.polls().is_empty() and node.early.is_empty())
 }
 
-fn play(happenings: [Happening], lead: Desk? = none) -> Desks {
+fn play(happenings: [Happening], early_news: EarlyNews, lead: Desk? = none) -> Desks {
   var desks = Desks { lead }
+  for edit node in desks.nodes { node.early_news = early_news }
   desks.act(0, "first", :open(high))
   desks.settle()
   desks.act(1, "second", :open(low))
@@ -73,7 +78,7 @@ fn play(happenings: [Happening], lead: Desk? = none) -> Desks {
       }
       :lose(number) => _ = desks.pick(number)
       :poll(desk) => desks.in_flight += desks.nodes[desk].polls()
-      :crash(desk) => desks.nodes[desk] = Node.restore(desks.nodes[desk].replica)
+      :crash(desk) => desks.crash(desk)
       :settle => desks.settle()
       :wait => desks.now += 1
       :turn_clock_back => desks.now -= 2
@@ -93,8 +98,11 @@ test "a desk catches up through a third one" {
   expect desks.events(2, "T").size == 1
 }
 
-test "early events are stored as soon as all that they saw has come, unless the desk crashes" {
+test "kept events are stored once all that they saw has come, but a crash or a drop loses them" {
+  (early_news, crashes, stored) =
+    each((EarlyNews.keep, false, 3), (EarlyNews.keep, true, 1), (EarlyNews.drop, false, 1))
   var desks = Desks {}
+  desks.nodes[2].early_news = early_news
   for desk in [0, 1, 0] {
     desks.act(desk, "T", :reply)
     desks.deliver(desks.in_flight.last_where(envelope => envelope.to != 2) else panic("it's sent"))
@@ -104,10 +112,9 @@ test "early events are stored as soon as all that they saw has come, unless the 
   for envelope in [third, second, third] { desks.deliver(envelope) }
   expect desks.events(2, "T").is_empty()
 
-  crashes = each(false, true)
-  if crashes { desks.nodes[2] = Node.restore(desks.nodes[2].replica) }
+  if crashes { desks.crash(2) }
   desks.deliver(first)
-  expect desks.events(2, "T") == desks.events(0, "T")[..if crashes { 1 } else { 3 }]
+  expect desks.events(2, "T") == desks.events(0, "T")[..stored]
   expect desks.nodes[2].early.is_empty()
 }
 
@@ -122,7 +129,7 @@ test "a late answer to a poll doesn't make a desk send its events again" {
 test "every desk ends up with each action once, and with what its desk had really seen" (
   happenings: List<Happening>,
 ) {
-  desks = play(happenings)
+  desks = play(happenings, each(EarlyNews.all))
   for ticket in Ticket.all {
     events = desks.events(0, ticket.name)
     for desk in 1..3 { expect desks.events(desk, ticket.name) == events }
@@ -140,7 +147,7 @@ test "every desk ends up with each action once, and with what its desk had reall
 test "an action follows all that it saw, and stands if nothing is concurrent with it" (
   happenings: List<Happening>,
 ) {
-  desks = play(happenings, each(none, 0, 1, 2))
+  desks = play(happenings, each(EarlyNews.all), lead: each(none, 0, 1, 2))
   for ticket in Ticket.all {
     events = desks.events(0, ticket.name)
     for position, ruling in states.rule_on(led_by(desks.lead), events) {

@@ -2,7 +2,7 @@
 import random
 import ./calendar { Minute }
 import ./history { Desk }
-import ./node { Envelope, Node }
+import ./node { EarlyNews, Envelope, Node }
 import ./replica { Refusal, Replica }
 import ./scenario { Cue, Faults, MinuteRange, Percent, Scenario }
 import ./workflow { Action, Workflow }
@@ -32,6 +32,13 @@ pub fn run(scenario: Scenario, seed: Int) -> Outcome {
     refused: world.refused,
     traffic: world.traffic,
   }
+}
+
+// Where delays vary, news can overtake what it saw, and desks have to keep it, or it could be later
+// than the longest delay. Where they don't, news is only early after a loss or a crash. Keeping it
+// would be safe there too, but would change the reports of scenarios that people already have.
+fn early_news_under(faults: Faults) -> EarlyNews {
+  if faults.delay.shortest < faults.delay.longest { :keep } else { :drop }
 }
 
 type Power = up | down(restarts_at: Int?)
@@ -69,7 +76,8 @@ fn World.new(scenario: Scenario, seed: Int) -> World {
     faults: scenario.faults,
     rng: random.new(seed),
     sites: List.filled_by(count, desk => {
-      Site { node: Node(desk, count), cut_off_from: List.filled(count, false) }
+      node = Node(desk, count, early_news_under(scenario.faults))
+      Site { node, cut_off_from: List.filled(count, false) }
     }),
     now: scenario.script.first()?.at else scenario.end,
   }
@@ -143,7 +151,7 @@ fn World.restart(edit self, desk: Desk) {
   edit site = @sites[desk]
   if site.power is :up { return }
   site.power = :up
-  site.node = Node.restore(site.node.replica)
+  site.node = Node.restore(site.node.replica, early_news_under(@faults))
 
   // The inbox comes before any news, so that a reply keeps the time at which it came, and is
   // concurrent with a resolution that was made while it waited.
@@ -164,6 +172,7 @@ fn World.mend_everything(edit self) {
   @faults = Faults {}
   for edit site in @sites {
     site.cut_off_from = List.filled(site.cut_off_from.size, false)
+    site.node.early_news = early_news_under(@faults)
   }
 
   for desk in 0..@sites.size { @poll(desk) }
@@ -199,8 +208,7 @@ fn World.deliver(edit self, envelope: Envelope) {
     return
   }
 
-  can_overtake = @faults.delay.shortest < @faults.delay.longest
-  if @sites[envelope.to].node.receive(envelope, can_overtake) is some(answer) { @send(answer) }
+  if @sites[envelope.to].node.receive(envelope) is some(answer) { @send(answer) }
   if envelope.message is :events(_) { @set_timer(envelope.to) }
 }
 
