@@ -106,6 +106,8 @@ pub fn Replica.has(self, id: EventId) -> Bool { id.number < @logs[id.desk].size 
 
 // Names an event that this desk lacks and someone with `version` holds, if there is one.
 pub fn Replica.first_missing(self, version: Version) -> EventId? {
+  claim (result is none) == reaches(@logs, version)
+
   for desk, count in version {
     if count > @logs[desk].size { return EventId { desk, number: count - 1 } }
   }
@@ -188,7 +190,7 @@ pub fn Replica.accept(edit self, event: Event) {
 fn Replica.is_next(self, event: Event) -> Bool {
   claim result == (@logs.get(event.desk)?.size == event.number and reaches(@logs, event.seen))
 
-  event.number == @logs[event.desk].size and covers(@version(), event.seen)
+  event.number == @logs[event.desk].size and @first_missing(event.seen) is none
 }
 
 fn Replica.has_place_for(self, event: Event) -> Bool {

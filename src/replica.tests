@@ -34,15 +34,17 @@ test "a desk can answer in any state, once it has heard of the ticket's opening"
   }
 }
 
-test "a repeated event is stored once, and an early one waits for what it saw" {
+test "a repeated event is stored once, and an early one is ignored until it comes again" {
   var first = Replica(0, 3), second = Replica(1, 3), third = Replica(2, 3)
   opening = first.act(:open(low))
   second.accept(opening)
   pausing = second.act(pause, 5)
 
   third.accept(pausing)
-  expect third.story() == ""
-  for event in [opening, opening, pausing, opening, pausing] { third.accept(event) }
+  expect third.story() == "" and third.first_missing(pausing.seen) == opening.id()
+  third.accept(opening)
+  expect third.story() == "open low@0" and third.first_missing(pausing.seen) is none
+  for event in [opening, pausing, opening, pausing] { third.accept(event) }
   expect third.story() == "open low@0, pause@5"
 }
 
