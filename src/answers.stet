@@ -1,5 +1,6 @@
 // Matches each of the customer's messages with its answer.
-import ./history { Event, Version }
+import ./history { Event }
+import ./version { Version, include }
 
 // An answer, and the first of the messages that it answers. Both are positions in the history. The
 // messages that nobody has answered share an exchange too.
@@ -74,15 +75,6 @@ fn answered_so_far(events: [Event]) -> List<Version> {
   }
 
   versions
-}
-
-fn include(edit version: Version, other: Version) {
-  claim every event: Event {
-    event.is_in(version) == (event.is_in(old version) or event.is_in(other))
-  }
-
-  version.grow_to(other.size, 0)
-  for desk, count in other { version[desk] = max(version[desk], count) }
 }
 
 // The rest of this file defines the terms that the claims use.

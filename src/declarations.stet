@@ -1,7 +1,7 @@
 // Reads the top of a scenario, which declares its desks, office hours, workflow and network.
 import time
 import tzdata
-import ./history { Desk }
+import ./desk { Desk }
 import ./office { Hours, MinuteOfDay, Office, Weekday, minutes_per_day }
 import ./scenario { Faults, MinuteRange, Percent }
 import ./words { Mistake, Words, parse_size, parse_time, split_range }

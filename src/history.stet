@@ -1,13 +1,8 @@
 // The actions that desks have recorded on one ticket, in an order that every desk agrees on.
 import ./calendar { Minute }
+import ./desk { Desk }
+import ./version { EventId, Version }
 import ./workflow { Action }
-
-// A desk's position in the list of desks.
-pub type Desk = Size
-
-// For each desk, how many of its events someone holds (a version vector). Those are always the
-// desk's first ones, so the count says which.
-pub type Version = List<Size>
 
 // An event never changes, so every desk and message that has it shares one copy. Otherwise a
 // backlog would take its full size again for each message that carries it.
@@ -23,14 +18,9 @@ pub data EventData {
   seen: Version,  // what its desk held when it was made
 }
 
-// Names an event by its desk and its number.
-pub data EventId { desk: Desk, number: Size }
-
 pub fn EventData.id(self) -> EventId { EventId { desk: @desk, number: @number } }
 
-pub fn EventData.is_in(self, version: Version) -> Bool {
-  version.get(@desk) is some(count) and @number < count
-}
+pub fn EventData.is_in(self, version: Version) -> Bool { @id().is_in(version) }
 
 pub fn EventData.saw(self, other: Event) -> Bool { other.is_in(@seen) }
 

@@ -6,8 +6,10 @@
 // keeps polling each peer until the peer says that it holds all that the node does, including other
 // desks' events.
 import ./calendar { Minute }
-import ./history { Desk, Event, EventId, Version }
-import ./replica { Replica, covers }
+import ./desk { Desk }
+import ./history { Event }
+import ./replica { Replica }
+import ./version { EventId, Version, covers, include }
 import ./workflow { Action, Workflow }
 
 // A poll is answered by `holds`, and that by `events`. Nothing answers those, so repeats can't
@@ -89,7 +91,7 @@ pub fn Node.receive(edit self, envelope: Envelope) -> Envelope? {
     :poll => @envelope(peer, :holds(@replica.version()))
     :holds(version) => {
       // A late answer mustn't take back what a newer one said.
-      for desk, count in version { @confirmed[peer][desk] = max(@confirmed[peer][desk], count) }
+      include(edit @confirmed[peer], version)
       missing = @replica.events_beyond(@confirmed[peer])
       if missing.is_empty() { none } else { @envelope(peer, :events(missing)) }
     }

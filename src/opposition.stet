@@ -1,5 +1,6 @@
 // Finds the concurrent events that would keep the clock running if an event tried to stop it.
-import ./history { Event, Version }
+import ./history { Event }
+import ./version { Version, keep_common }
 
 // Says of each event whether one that's concurrent with it runs the clock. A desk asks this before
 // every move, so it takes two passes, and doesn't compare each pair.
@@ -79,14 +80,6 @@ fn which_later_runners_saw(events: [Event]) -> List<Bool> {
   }
 
   answers
-}
-
-fn keep_common(edit version: Version, other: Version) {
-  claim version.size == min(old version.size, other.size)
-  claim every desk, count in version { count == min((old version)[desk], other[desk]) }
-
-  version.truncate(other.size)
-  for desk in 0..version.size { version[desk] = min(version[desk], other[desk]) }
 }
 
 // The rest of this file defines the terms that the claims use.

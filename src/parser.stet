@@ -3,7 +3,7 @@ import time
 import zone
 import ./calendar { Minute }
 import ./declarations { BuiltIn, Declarations }
-import ./history { Desk }
+import ./desk { Desk }
 import ./scenario { Command, Cue, Scenario }
 import ./words { Mistake, Words, parse_time_and_offset }
 import ./workflow { Action, Priority, Workflow }

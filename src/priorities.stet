@@ -4,7 +4,8 @@
 // desk leaves the lead's choice in place. Of those that are left, the lead's is in force. If it has
 // none, that's the one with the shortest promise, or the earliest of several. So a desk can take
 // back its own mistake, but only the lead can undo a raise that it never heard of.
-import ./history { Desk, Event }
+import ./desk { Desk }
+import ./history { Event }
 
 // For each event, returns the position of the event whose priority is then in force. That's none
 // until the ticket is opened.

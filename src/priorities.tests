@@ -1,4 +1,4 @@
-import ./history { Desk }
+import ./desk { Desk }
 import ./samples { Line, after_opening, events_of, high, low, pause, urgent, vip }
 
 // Returns the priority after each line.

@@ -1,10 +1,9 @@
 // One desk's copy of every ticket's history. This is all that a desk saves, so it survives a crash.
 import ./calendar { Minute }
-import ./history {
-  Desk, Event, EventData, EventId, History, Version, is_placed_rightly,
-  same_events_make_same_history,
-}
+import ./desk { Desk }
+import ./history { Event, EventData, History, is_placed_rightly, same_events_make_same_history }
 import ./states
+import ./version { EventId, Version }
 import ./workflow { Action, State, Workflow }
 
 pub type Refusal = unknown_ticket | already_opened | not_allowed(from: State)
@@ -224,11 +223,6 @@ pub fn Replica.events_beyond(self, version: Version) -> List<Event> {
   // An event has seen more than any event that it saw.
   missing.sort_by_int(event => event.seen.sum())
   missing
-}
-
-// Says whether someone with `version` holds all that someone with `other` does.
-pub fn covers(version: Version, other: Version) -> Bool {
-  every desk, count in other { count <= version[desk] }
 }
 
 // Desks that hold the same events have the same history of every ticket.

@@ -1,6 +1,7 @@
 // Generated histories and their timelines, for the tests of several modules.
 import ./calendar { Minute }
-import ./history { Desk, Event, History }
+import ./desk { Desk }
+import ./history { Event, History }
 import ./samples { Line, SampleAction, SampleDesk, events_of, high, led_by, part_time }
 import ./timeline { Timeline, merge }
 

@@ -1,6 +1,7 @@
 // A workflow, a calendar and short histories, for the tests of several modules.
 import ./calendar { Calendar, Minute }
-import ./history { Desk, Event, EventData }
+import ./desk { Desk }
+import ./history { Event, EventData }
 import ./workflow { Action, Move, Priority, State, Workflow }
 
 pub const active = State { name: "active", mode: :running }

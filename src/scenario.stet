@@ -1,6 +1,6 @@
 // Everything that a run needs: the service's rules, its network, and what happens when.
 import ./calendar { Minute }
-import ./history { Desk }
+import ./desk { Desk }
 import ./office { Office }
 import ./workflow { Action, Workflow }
 

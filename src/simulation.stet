@@ -1,7 +1,7 @@
 // Plays a scenario's script on a node for each desk, over a network that misbehaves as it says.
 import random
 import ./calendar { Minute }
-import ./history { Desk }
+import ./desk { Desk }
 import ./node { EarlyNews, Envelope, Node }
 import ./replica { Refusal, Replica }
 import ./scenario { Cue, Faults, MinuteRange, Percent, Scenario }

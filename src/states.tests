@@ -1,4 +1,4 @@
-import ./history { Desk }
+import ./desk { Desk }
 import ./samples { Line, after_opening, escalate, led_by, pause, reopen, resolve, resume }
 import ./workflow { Action }
 

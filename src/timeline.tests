@@ -1,4 +1,4 @@
-import ./history { Desk }
+import ./desk { Desk }
 import ./sample_timelines { Happening, play, timeline_of }
 import ./samples {
   Line, SampleDesk, after_opening, at_one_desk, escalate, events_of, high, low, pause, reopen,

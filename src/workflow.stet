@@ -1,5 +1,5 @@
 // What a service declares about its tickets: their states, the moves between those, and priorities.
-import ./history { Desk }
+import ./desk { Desk }
 
 // What a state means for the clock. It only runs in a running state.
 pub type Mode = running | paused | resolved
