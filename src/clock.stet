@@ -2,13 +2,17 @@
 import ./calendar { Calendar, Minute }
 import ./workflow { Mode }
 
-// A phase lasts until the next one begins, which may be in the same minute.
+// A timeline has a phase for each step. It lasts until the next one begins, which may be in the
+// same minute.
 pub data Phase { since: Minute, mode: Mode, promise: Size }
+
+// A late minute, the position of the step that was then in force, and the promise that was broken.
+pub data Miss { at: Minute, step: Size, promise: Size }
 
 pub data Tally {
   running: Int = 0,
   paused: Int = 0,
-  missed_at: Minute? = none,  // the first minute that left it unresolved and over its promise
+  miss: Miss? = none,  // in the first minute that left it unresolved and over its promise
 }
 
 // Counts from the first phase's start until just before `end`.
@@ -19,19 +23,21 @@ pub fn tally(calendar: Calendar, phases: [Phase], end: Minute) -> Tally {
   claim result.running == count_minutes(calendar, phases, end, is_running: true)
   claim result.paused == count_minutes(calendar, phases, end, is_running: false)
   claim result.running + result.paused == calendar.count_working(start, end)
-  claim is_first_late(calendar, phases, end, result.missed_at)
+  claim is_first_late(calendar, phases, end, result.miss?.at)
+  claim if result.miss is some(miss) { is_in_its_phase(phases, miss) }
 
   var total = Tally {}
   for index, phase in phases {
     invariant total.running == count_minutes(calendar, phases, boundary(phases, index, end), true)
     invariant total.paused == count_minutes(calendar, phases, boundary(phases, index, end), false)
-    invariant is_first_late(calendar, phases, boundary(phases, index, end), total.missed_at)
+    invariant is_first_late(calendar, phases, boundary(phases, index, end), total.miss?.at)
+    invariant if total.miss is some(miss) { is_in_its_phase(phases, miss) }
 
     until = if phases.get(index + 1) is some(next) { next.since } else { end }
     proof phase_holds(phases, index, until)
     proof counts_through_phase(calendar, phases, phase, until)
-    if total.missed_at is none {
-      total.missed_at = find_late_minute(calendar, phase, until, total.running)
+    if total.miss is none and find_late_minute(calendar, phase, until, total.running) is some(at) {
+      total.miss = Miss { at, step: index, promise: phase.promise }
     }
 
     minutes = calendar.working_minutes(phase.since, until)
@@ -118,6 +124,13 @@ pub spec fn is_first_late(
   first.since <= late < end
     and is_late(calendar, phases, late)
     and every minute in first.since..late { not is_late(calendar, phases, minute) }
+}
+
+// The miss names the last phase to have begun by its minute, and that phase's promise.
+pub spec fn is_in_its_phase(phases: [Phase], miss: Miss) -> Bool {
+  phase = phases.get(miss.step) else return false
+  phase.since <= miss.at < boundary(phases, miss.step + 1, miss.at + 1)
+    and miss.promise == phase.promise
 }
 
 spec fn boundary(phases: [Phase], index: Int, end: Int) -> Int { phases.get(index)?.since else end }

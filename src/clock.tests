@@ -18,16 +18,19 @@ test "only working minutes count, and a spell of being resolved counts as paused
 
 test "using the whole promise isn't a miss, even if the office then closes" {
   expect tally_of([(0, :running, 7)], 10) == Tally { running: 7 }
-  expect tally_of([(0, :running, 7)], 11) == Tally { running: 8, missed_at: 10 }
+  expect tally_of([(0, :running, 7)], 11)
+    == Tally { running: 8, miss: Miss { at: 10, step: 0, promise: 7 } }
 }
 
 test "a promise that's already used up is missed when it's made, unless the ticket is resolved" {
-  expect tally_of([(0, :running, 99), (2, :paused, 99), (8, :paused, 1)], 9).missed_at == 8
-  expect tally_of([(0, :running, 99), (2, :resolved, 99), (8, :resolved, 1)], 9).missed_at is none
+  expect tally_of([(0, :running, 99), (2, :paused, 99), (8, :paused, 1)], 9).miss
+    == Miss { at: 8, step: 2, promise: 1 }
+  expect tally_of([(0, :running, 99), (2, :resolved, 99), (8, :resolved, 1)], 9).miss is none
 }
 
 test "a longer promise doesn't undo a miss" {
-  expect tally_of([(0, :running, 2), (4, :running, 99)], 6).missed_at == 2
+  expect tally_of([(0, :running, 2), (4, :running, 99)], 6).miss
+    == Miss { at: 2, step: 0, promise: 2 }
 }
 
 test "a phase that's replaced in the minute that it began counts for nothing" {

@@ -1,6 +1,7 @@
 // Puts what the desks have agreed on into words.
 import unicode
 import ./calendar { Calendar, Minute }
+import ./clock { Miss }
 import ./history { Event }
 import ./scenario { Scenario }
 import ./simulation { Outcome, Refused }
@@ -25,7 +26,7 @@ pub fn describe(scenario: Scenario, outcome: Outcome) -> Text {
     text.add(describe_ticket(scenario, ticket, agreed, refused.get(ticket) else [], ticket_waits))
     all_waits += ticket_waits
     tickets += 1
-    if agreed.tally.missed_at is not none { missed += 1 }
+    if agreed.tally.miss is not none { missed += 1 }
   }
 
   traffic = outcome.traffic
@@ -82,19 +83,15 @@ fn describe_ticket(
 }
 
 fn describe_deadline(scenario: Scenario, agreed: Timeline) -> Text {
-  if agreed.tally.missed_at is some(minute) {
-    step =
-      agreed.steps.last_where(each => each.event.at <= minute) else panic("it was open by then")
-    return describe_miss(scenario, minute, step.priority.name, step.priority.promise)
-  }
-
+  if agreed.tally.miss is some(miss) { return describe_miss(scenario, agreed.steps, miss) }
   last = agreed.steps[agreed.steps.size - 1]
   if last.state.mode == :resolved { return "met" }
   "{last.priority.promise - agreed.tally.running} of {last.priority.promise} min left"
 }
 
-fn describe_miss(scenario: Scenario, minute: Minute, priority: Str, promise: Size) -> Text {
-  "MISSED at {scenario.office.show(minute)} ({priority} allows {promise} min)"
+fn describe_miss(scenario: Scenario, steps: [Step], miss: Miss) -> Text {
+  priority = steps[miss.step].priority.name
+  "MISSED at {scenario.office.show(miss.at)} ({priority} allows {miss.promise} min)"
 }
 
 fn wait_cells(scenario: Scenario, steps: [Step], wait: Wait) -> List<Text> {
@@ -108,13 +105,10 @@ fn wait_cells(scenario: Scenario, steps: [Step], wait: Wait) -> List<Text> {
 }
 
 fn judge_wait(scenario: Scenario, steps: [Step], wait: Wait) -> Text {
-  priority = steps[wait.miss?.step else (steps.size - 1)].priority
-  promise = priority.answer_promise else panic("every priority promises an answer")
-  if wait.miss is some(miss) {
-    return describe_miss(scenario, miss.at, priority.name, promise)
-  }
-
+  if wait.miss is some(miss) { return describe_miss(scenario, steps, miss) }
   if wait.exchange.answer is not none { return "met" }
+  promise =
+    steps[steps.size - 1].priority.answer_promise else panic("every priority promises an answer")
   "{promise - wait.minutes} of {promise} min left"
 }
 

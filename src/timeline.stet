@@ -1,7 +1,7 @@
 // Merges a ticket's history into its timeline. The result depends on nothing but the arguments, so
 // desks that hold the same events agree.
 import ./calendar { Calendar, Minute }
-import ./clock { Phase, Tally, count_minutes, is_first_late }
+import ./clock { Phase, Tally, count_minutes, is_first_late, is_in_its_phase }
 import ./history { Event, History }
 import ./opposition { opposes, runs }
 import ./priorities { chooses, is_in_force }
@@ -44,15 +44,8 @@ pub fn merge(workflow: Workflow, calendar: Calendar, history: History, now: Minu
   // The lead's priority lasts for as long as nobody who has seen it asks for a different one.
   claim if result is some(merged) { keeps_leads_priority(workflow, merged.steps) }
 
-  // The missed deadline is the first late minute of its life.
-  claim if result is some(merged) {
-    is_first_late(
-      calendar,
-      phases_of(merged.steps),
-      end_of_life(merged.steps, now),
-      merged.tally.missed_at,
-    )
-  }
+  // The deadline is missed in the first late minute of its life, under the priority then in force.
+  claim if result is some(merged) { has_first_miss(calendar, merged, now) }
 
   steps = try steps_of(workflow, history.events)
   spec untimed = steps
@@ -71,12 +64,7 @@ fn time_steps(calendar: Calendar, take steps: List<Step>, now: Minute) -> Timeli
   proved require every step in steps { step.minutes == 0 }
   claim differ_only_in_minutes(result.steps, old steps)
   claim counts_each_minute_once(calendar, result, now)
-  claim is_first_late(
-    calendar,
-    phases_of(result.steps),
-    end_of_life(result.steps, now),
-    result.tally.missed_at,
-  )
+  claim has_first_miss(calendar, result, now)
 
   phases = steps.map(step => {
     Phase { since: step.event.at, mode: step.state.mode, promise: step.priority.promise }
@@ -93,7 +81,7 @@ fn time_steps(calendar: Calendar, take steps: List<Step>, now: Minute) -> Timeli
   tally = clock.tally(calendar, life, end)
   prove phases_of(steps) == phases
   proof life_ends_at(steps, life.size, now)
-  proof clock.later_phases_are_ignored(calendar, phases, life.size, end, tally.missed_at)
+  proof clock.later_phases_are_ignored(calendar, phases, life.size, end, tally.miss?.at)
   Timeline { steps, tally }
 }
 
@@ -332,6 +320,12 @@ spec fn counts_each_minute_once(calendar: Calendar, merged: Timeline, now: Int) 
         if i + 1 < steps.size { min(steps[i + 1].event.at, end) } else { end },
       )
     }
+}
+
+spec fn has_first_miss(calendar: Calendar, merged: Timeline, now: Int) -> Bool {
+  phases = phases_of(merged.steps)
+  is_first_late(calendar, phases, end_of_life(merged.steps, now), merged.tally.miss?.at)
+    and if merged.tally.miss is some(miss) { is_in_its_phase(phases, miss) } else { true }
 }
 
 spec fn differ_only_in_minutes(a: [Step], b: [Step]) -> Bool {

@@ -1,3 +1,4 @@
+import ./clock { Miss }
 import ./desk { Desk }
 import ./sample_timelines { Happening, play, timeline_of }
 import ./samples {
@@ -69,7 +70,7 @@ test "resolved time before a reopening is paused" {
 test "a raise restarts nothing, but doesn't make a ticket late that's resolved in the same minute" {
   raised: List<(Minute, Action)> = [(0, :open(low)), (5, :prioritize(urgent))]
   expect timeline_of(at_one_desk(raised + [(6, resolve)]), 7)?.tally
-    == Tally { running: 6, missed_at: 5 }
+    == Tally { running: 6, miss: Miss { at: 5, step: 1, promise: urgent.promise } }
   expect timeline_of(at_one_desk(raised + [(5, resolve)]), 7)?.tally == Tally { running: 5 }
 }
 
@@ -129,8 +130,10 @@ test "a timeline matches a model that goes minute by minute" (happenings: List<H
       if mode == :running { expected.running += 1 } else { expected.paused += 1 }
     }
 
-    is_late = mode != :resolved and expected.running > model_priority(events[..count], lead).promise
-    if is_late and expected.missed_at is none { expected.missed_at = minute }
+    promise = model_priority(events[..count], lead).promise
+    if mode != :resolved and expected.running > promise and expected.miss is none {
+      expected.miss = Miss { at: minute, step: count - 1, promise }
+    }
   }
 
   timeline = timeline_of(events, now, lead) else panic("it's open")

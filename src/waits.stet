@@ -2,13 +2,10 @@
 // result depends on nothing but the arguments, so desks that agree on the timeline agree on this.
 import ./answers { Exchange, has_each_message_once, is_exchange, is_message, responds_to }
 import ./calendar { Calendar, Minute }
-import ./clock { Phase }
+import ./clock { Miss, Phase }
 import ./history { Event, History }
 import ./timeline { Step }
 import ./workflow { Workflow }
-
-// A late minute, and the position of the step whose priority was then in force.
-pub data Miss { at: Minute, step: Size }
 
 pub data Wait { exchange: Exchange, minutes: Int, miss: Miss? }
 
@@ -75,7 +72,7 @@ fn find_overdue(
     until = if steps.get(position + 1) is some(next) { next.event.at } else { now }
     waited = calendar.working_minutes(since, phase.since)
     if clock.find_late_minute(calendar, phase, until, waited) is some(at) {
-      return Miss { at, step: position }
+      return Miss { at, step: position, promise }
     }
   }
 
@@ -111,6 +108,7 @@ spec fn is_first_miss(
   late = miss else return is_in_time(calendar, steps, since, until)
   since <= late.at < until
     and is_late(calendar, steps, since, late.at, late.step)
+    and steps.get(late.step)?.priority.answer_promise == late.promise
     and is_in_time(calendar, steps, since, late.at)
 }
 

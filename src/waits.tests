@@ -61,7 +61,9 @@ fn model_wait(steps: [Step], exchange: Exchange, now: Minute) -> Wait {
     if minute % 10 < 7 { wait.minutes += 1 }
     step = steps.count(each => each.event.at <= minute) - 1
     promise = steps[step].priority.answer_promise else panic("every sample has one")
-    if wait.minutes > promise and wait.miss is none { wait.miss = Miss { at: minute, step } }
+    if wait.minutes > promise and wait.miss is none {
+      wait.miss = Miss { at: minute, step, promise }
+    }
   }
 
   wait
