@@ -1,69 +1,40 @@
 // Puts what the desks have agreed on into words.
 import unicode
-import ./calendar { Calendar, Minute }
-import ./clock { Miss }
+import ./assessment { Assessment, JudgedWait, Totals, Verdict, assess_each }
 import ./history { Event }
 import ./scenario { Scenario }
-import ./simulation { Outcome, Refused }
+import ./simulation { Outcome, Refused, Traffic }
 import ./timeline { Overruling, Step, Timeline }
-import ./waits { Wait, measure }
 
 // Describes each ticket, in the order that they were opened, and then the run as a whole.
 pub fn describe(scenario: Scenario, outcome: Outcome) -> Text {
-  start = scenario.script.first()?.at else scenario.end
-  calendar = scenario.office.calendar(start, scenario.end)
-  refused = outcome.refused.group_by(each => each.attempt.ticket)
-  var text = "", tickets = 0, missed = 0, all_waits = List<Wait>()
-  for cue in scenario.script {
-    :act(ticket, :open(_)) = cue.command else continue
-    agreed = agreed_timeline(scenario, calendar, outcome, ticket)
-    ticket_waits: List<Wait> = if scenario.promises_answers {
-      measure(calendar, agreed.steps, scenario.end)
-    } else {
-      []
-    }
-
-    text.add(describe_ticket(scenario, ticket, agreed, refused.get(ticket) else [], ticket_waits))
-    all_waits += ticket_waits
-    tickets += 1
-    if agreed.tally.miss is not none { missed += 1 }
-  }
-
-  traffic = outcome.traffic
-  text.add("{tickets.with_noun("ticket")}, {missed.with_noun("missed deadline")}. ")
-  text.add("Every desk agrees.\n")
-  if scenario.promises_answers { text.add(count_waits(all_waits)) }
-  text.add("Network: {traffic.sent.with_noun("message")} sent, {traffic.lost.with_commas()} lost, ")
-  text.add("{traffic.repeated.with_commas()} repeated; ")
-  text.add("{traffic.crashes.with_noun("crash", "crashes")}.\n")
+  var text = ""
+  totals = assess_each(scenario, outcome, each => text.add(describe_ticket(scenario, each)))
+  text.add(describe_totals(scenario, totals))
+  text.add(describe_traffic(outcome.traffic))
   text
 }
 
-// Each desk works out the timeline from its own replica. Only a bug could make them differ.
-fn agreed_timeline(
-  scenario: Scenario,
-  calendar: Calendar,
-  outcome: Outcome,
-  ticket: Str,
-) -> Timeline {
-  timelines = outcome.replicas.map(replica => {
-    history = replica.histories.get(ticket) else panic("a desk never heard of a ticket")
-    timeline.merge(scenario.workflow, calendar, history, scenario.end)
-      else panic("a desk never heard of a ticket's opening")
-  })
+fn describe_totals(scenario: Scenario, totals: Totals) -> Text {
+  missed = totals.missed_deadlines.with_noun("missed deadline")
+  var text = "{totals.tickets.with_noun("ticket")}, {missed}. Every desk agrees.\n"
+  if scenario.promises_answers {
+    text.add("{totals.waits.with_noun("wait")}, {totals.missed_waits.with_commas()} missed, ")
+    text.add("{totals.unanswered_waits.with_commas()} unanswered.\n")
+  }
 
-  if timelines.any(other => other != timelines[0]) { panic("the desks disagree about a ticket") }
-  timelines[0]
+  text
 }
 
-fn describe_ticket(
-  scenario: Scenario,
-  ticket: Str,
-  agreed: Timeline,
-  refused: [Refused],
-  ticket_waits: [Wait],
-) -> Text {
-  last = agreed.steps[agreed.steps.size - 1]
+fn describe_traffic(traffic: Traffic) -> Text {
+  "Network: {traffic.sent.with_noun("message")} sent, {traffic.lost.with_commas()} lost, "
+    + "{traffic.repeated.with_commas()} repeated; "
+    + "{traffic.crashes.with_noun("crash", "crashes")}.\n"
+}
+
+fn describe_ticket(scenario: Scenario, assessment: Assessment) -> Text {
+  agreed = assessment.timeline
+  last = agreed.last_step()
   var overruled = List<List<Text>>()
   for position, step in agreed.steps {
     overruling = step.overruling else continue
@@ -73,49 +44,35 @@ fn describe_ticket(
   }
 
   tally = agreed.tally
-  "Ticket {ticket}: {last.state.name}, {last.priority.name}\n"
+  "Ticket {assessment.ticket}: {last.state.name}, {last.priority.name}\n"
     + section("Timeline", agreed.steps.map(step => step_cells(scenario, step)))
     + section("Overruled", overruled)
-    + section("Refused", refused.map(each => refused_cells(scenario, each)))
-    + section("Waits", ticket_waits.map(wait => wait_cells(scenario, agreed.steps, wait)))
+    + section("Refused", assessment.refused.map(each => refused_cells(scenario, each)))
+    + section("Waits", assessment.waits.map(each => wait_cells(scenario, agreed.steps, each)))
     + "  Working minutes: {tally.running} running, {tally.paused} paused\n"
-    + "  Deadline: {describe_deadline(scenario, agreed)}\n\n"
+    + "  Deadline: {describe_verdict(scenario, agreed.steps, assessment.deadline)}\n\n"
 }
 
-fn describe_deadline(scenario: Scenario, agreed: Timeline) -> Text {
-  if agreed.tally.miss is some(miss) { return describe_miss(scenario, agreed.steps, miss) }
-  last = agreed.steps[agreed.steps.size - 1]
-  if last.state.mode == :resolved { return "met" }
-  "{last.priority.promise - agreed.tally.running} of {last.priority.promise} min left"
+fn describe_verdict(scenario: Scenario, steps: [Step], verdict: Verdict) -> Text {
+  match verdict {
+    :met => "met"
+    :missed(miss) => {
+      priority = steps[miss.step].priority.name
+      "MISSED at {scenario.office.show(miss.at)} ({priority} allows {miss.promise} min)"
+    }
+    :pending(minutes_left, promise) => "{minutes_left} of {promise} min left"
+  }
 }
 
-fn describe_miss(scenario: Scenario, steps: [Step], miss: Miss) -> Text {
-  priority = steps[miss.step].priority.name
-  "MISSED at {scenario.office.show(miss.at)} ({priority} allows {miss.promise} min)"
-}
-
-fn wait_cells(scenario: Scenario, steps: [Step], wait: Wait) -> List<Text> {
+fn wait_cells(scenario: Scenario, steps: [Step], judged: JudgedWait) -> List<Text> {
+  wait = judged.wait
   ending: Text = match wait.exchange.answer {
     some(answer) => "until {mention(scenario, steps[answer].event)}"
     none => "unanswered"
   }
 
   event_cells(scenario, steps[wait.exchange.message].event)
-    + ["{wait.minutes} min", ending, judge_wait(scenario, steps, wait)]
-}
-
-fn judge_wait(scenario: Scenario, steps: [Step], wait: Wait) -> Text {
-  if wait.miss is some(miss) { return describe_miss(scenario, steps, miss) }
-  if wait.exchange.answer is not none { return "met" }
-  promise =
-    steps[steps.size - 1].priority.answer_promise else panic("every priority promises an answer")
-  "{promise - wait.minutes} of {promise} min left"
-}
-
-fn count_waits(all_waits: [Wait]) -> Text {
-  missed = all_waits.count(wait => wait.miss is not none).with_commas()
-  unanswered = all_waits.count(wait => wait.exchange.answer is none).with_commas()
-  "{all_waits.size.with_noun("wait")}, {missed} missed, {unanswered} unanswered.\n"
+    + ["{wait.minutes} min", ending, describe_verdict(scenario, steps, judged.verdict)]
 }
 
 fn step_cells(scenario: Scenario, step: Step) -> List<Text> {

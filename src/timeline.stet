@@ -22,6 +22,9 @@ pub data Step {
 
 pub data Timeline { steps: List<Step>, tally: Tally }
 
+// A timeline always has one, since it has the ticket's opening.
+pub fn Timeline.last_step(self) -> read Step { @steps[@steps.size - 1] }
+
 // Returns none if the history doesn't have the ticket's opening yet.
 pub fn merge(workflow: Workflow, calendar: Calendar, history: History, now: Minute) -> Timeline? {
   require history.events.all(event => event.at <= now)
