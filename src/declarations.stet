@@ -31,7 +31,6 @@ pub type Declarations {
   pub readonly desks: List<Text> = [],
   pub readonly office: Office = Office {},
   pub readonly priorities: Map<Text, Priority> = Map(),
-  pub readonly promises_answers: Bool = false,
   pub readonly moves: Map<Text, Move> = Map(),
   pub readonly faults: Faults = Faults {},
   lead: Desk? = none,
@@ -109,12 +108,13 @@ fn Declarations.read_priority(edit self, edit words: Words) {
   }
 
   words.finish()  // A misspelled `answer` is a mistake of its own, and not a missing promise.
-  if not @priorities.is_empty() and (answer_promise is not none) != @promises_answers {
+  priority = Priority { name, promise, answer_promise }
+  if @priorities.size > 0
+      and priority.promises_answer() != @priorities.value_at(0).promises_answer() {
     fail Mistake { message: "either every priority promises an answer, or none does" }
   }
 
-  @promises_answers = answer_promise is not none
-  @priorities[name] = Priority { name, promise, answer_promise }
+  @priorities[name] = priority
 }
 
 fn Declarations.read_state(edit self, edit words: Words) {

@@ -68,7 +68,8 @@ test "there's one lead, which is a declared desk" {
 test "every priority promises an answer, or none does" {
   declared = declare("priority p 120 answer 15\npriority answer 60 answer 0")
   expect declared.priorities.values().map(priority => priority.answer_promise) == [15, 0]
-  expect declared.promises_answers and not declare("priority p 120").promises_answers
+  expect declared.priorities["p"].promises_answer()
+  expect not declare("priority p 120").priorities["p"].promises_answer()
   expect mistake_in(
     each("priority p 1 answer 0\npriority q 1", "priority p 1\npriority q 1 answer 0")
   ) == "either every priority promises an answer, or none does"

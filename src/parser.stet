@@ -26,7 +26,7 @@ pub fn parse(text: Str) -> Scenario {
     desks: parser.declared.desks,
     office: parser.declared.office,
     workflow,
-    promises_answers: parser.declared.promises_answers,
+    priorities: parser.declared.priorities,
     faults: parser.declared.faults,
     script: parser.script,
     end,

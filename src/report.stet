@@ -18,7 +18,7 @@ pub fn describe(scenario: Scenario, outcome: Outcome) -> Text {
 fn describe_totals(scenario: Scenario, totals: Totals) -> Text {
   missed = totals.missed_deadlines.with_noun("missed deadline")
   var text = "{totals.tickets.with_noun("ticket")}, {missed}. Every desk agrees.\n"
-  if scenario.promises_answers {
+  if scenario.promises_answers() {
     text.add("{totals.waits.with_noun("wait")}, {totals.missed_waits.with_commas()} missed, ")
     text.add("{totals.unanswered_waits.with_commas()} unanswered.\n")
   }

@@ -2,7 +2,7 @@
 import ./calendar { Minute }
 import ./desk { Desk }
 import ./office { Office }
-import ./workflow { Action, Workflow }
+import ./workflow { Action, Priority, Workflow }
 
 pub type Percent = Int where 0 <= it <= 100
 pub data MinuteRange { shortest: Size = 0, longest: Size = 0 } where shortest <= longest
@@ -29,8 +29,12 @@ pub data Scenario {
   desks: List<Text>,
   office: Office,
   workflow: Workflow,
-  promises_answers: Bool = false,  // every priority does, or none
+  priorities: Map<Text, Priority> = Map(),  // all of them promise an answer, or none does
   faults: Faults,
   script: List<Cue>,  // in time order, and all before the end
   end: Minute,
+}
+
+pub fn Scenario.promises_answers(self) -> Bool {
+  @priorities.any((_, priority) => priority.promises_answer())
 }

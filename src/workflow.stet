@@ -27,6 +27,8 @@ pub data Workflow {
 // Every workflow has the first four. A reply is from the customer, and an answer is to them.
 pub type Action = open(Priority) | reply | answer | prioritize(Priority) | move(Move)
 
+pub fn Priority.promises_answer(self) -> Bool { @answer_promise is not none }
+
 pub fn Move.is_allowed_from(self, state: State) -> Bool { @from.has(state.name) }
 
 pub fn Action.runs_clock(self) -> Bool {
