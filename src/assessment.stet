@@ -1,16 +1,17 @@
 // Works out what a run means for each ticket: the timeline that the desks agree on, and whether its
 // promises were kept.
+import ./answers { Exchange }
 import ./calendar { Calendar, Minute }
 import ./clock { Miss }
 import ./scenario { Scenario }
 import ./simulation { Outcome, Refused }
 import ./timeline { Timeline }
-import ./waits { Wait }
+import ./waits
 
 // How a promise of a resolution, or of an answer, stands at the end.
 pub type Verdict = met | missed(Miss) | pending(minutes_left: Int, promise: Size)
 
-pub data JudgedWait { wait: Wait, verdict: Verdict }
+pub data JudgedWait { exchange: Exchange, minutes: Int, verdict: Verdict }
 
 pub data Assessment {
   ticket: Str,
@@ -80,7 +81,8 @@ fn judge_waits(calendar: Calendar, agreed: Timeline, end: Minute) -> List<Judged
   promise = agreed.last_step().priority.answer_promise else return []
   waits.measure(calendar, agreed.steps, end).map(wait => {
     is_answered = wait.exchange.answer is not none
-    JudgedWait { wait, verdict: judge(wait.miss, is_answered, wait.minutes, promise) }
+    verdict = judge(wait.miss, is_answered, wait.minutes, promise)
+    JudgedWait { exchange: wait.exchange, minutes: wait.minutes, verdict }
   })
 }
 
@@ -95,5 +97,5 @@ fn Totals.add(edit self, assessment: Assessment) {
   if assessment.deadline is :missed(_) { @missed_deadlines += 1 }
   @waits += assessment.waits.size
   @missed_waits += assessment.waits.count(each => each.verdict is :missed(_))
-  @unanswered_waits += assessment.waits.count(each => each.wait.exchange.answer is none)
+  @unanswered_waits += assessment.waits.count(each => each.exchange.answer is none)
 }

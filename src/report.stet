@@ -64,15 +64,14 @@ fn describe_verdict(scenario: Scenario, steps: [Step], verdict: Verdict) -> Text
   }
 }
 
-fn wait_cells(scenario: Scenario, steps: [Step], judged: JudgedWait) -> List<Text> {
-  wait = judged.wait
+fn wait_cells(scenario: Scenario, steps: [Step], wait: JudgedWait) -> List<Text> {
   ending: Text = match wait.exchange.answer {
     some(answer) => "until {mention(scenario, steps[answer].event)}"
     none => "unanswered"
   }
 
   event_cells(scenario, steps[wait.exchange.message].event)
-    + ["{wait.minutes} min", ending, describe_verdict(scenario, steps, judged.verdict)]
+    + ["{wait.minutes} min", ending, describe_verdict(scenario, steps, wait.verdict)]
 }
 
 fn step_cells(scenario: Scenario, step: Step) -> List<Text> {
