@@ -6,6 +6,7 @@
 // back its own mistake, but only the lead can undo a raise that it never heard of.
 import ./desk { Desk }
 import ./history { Event }
+import ./workflow { Priority }
 
 // For each event, returns the position of the event whose priority is then in force. That's none
 // until the ticket is opened.
@@ -57,18 +58,21 @@ pub fn choices_in_force(events: [Event], lead: Desk?) -> List<Size?> {
 
 type Choice { position: Size, promise: Size, is_by_lead: Bool }
 
-pub spec fn chooses(event: Event) -> Bool { event.action is :open(_) | :prioritize(_) }
+// The rest of this file defines the terms that the claims use.
 
-spec fn promise_of(event: Event) -> Int {
-  if event.action is :open(priority) | :prioritize(priority) { priority.promise } else { 0 }
+// This is kept apart from `Action.priority`, so that a slip there can't change the claims too.
+pub spec fn chosen_priority(event: Event) -> Priority? {
+  if event.action is :open(priority) | :prioritize(priority) { priority } else { none }
 }
+
+pub spec fn chooses(event: Event) -> Bool { chosen_priority(event) is not none }
+
+spec fn promise_of(event: Event) -> Int { chosen_priority(event)?.promise else 0 }
 
 spec fn replaces(lead: Desk?, later: Event, earlier: Event) -> Bool {
   agrees_with_lead = lead == earlier.desk
     and lead != later.desk
-    and later.action is :open(wanted) | :prioritize(wanted)
-    and earlier.action is :open(chosen) | :prioritize(chosen)
-    and wanted == chosen
+    and chosen_priority(later) == chosen_priority(earlier)
   chooses(later) and later.saw(earlier) and not agrees_with_lead
 }
 

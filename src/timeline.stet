@@ -4,7 +4,7 @@ import ./calendar { Calendar, Minute }
 import ./clock { Phase, Tally, count_minutes, is_first_late, is_in_its_phase }
 import ./history { Event, History }
 import ./opposition { opposes, runs }
-import ./priorities { chooses, is_in_force }
+import ./priorities { chooses, chosen_priority, is_in_force }
 import ./states { Objection, Ruling, follows_rules, holds_clock }
 import ./workflow { Priority, State, Workflow }
 
@@ -187,10 +187,9 @@ spec fn takes_priority_from(
 ) -> Bool {
   choice = events.get(source) else return false
   is_before_opening = position < source and every i in 0..source { not chooses(events[i]) }
-  chose_another =
-    step.event.action is :open(wanted) | :prioritize(wanted) and wanted != step.priority
+  chose_another = chooses(step.event) and chosen_priority(step.event) != step.priority
   (is_in_force(events, workflow.lead, position, source) or is_before_opening)
-    and (choice.action is :open(chosen) | :prioritize(chosen) and chosen == step.priority)
+    and chosen_priority(choice) == step.priority
     and if step.overruling is some(:outranked(by)) {
       chose_another and by == source
     } else {
@@ -245,11 +244,9 @@ spec fn keeps_informed_choices(steps: [Step]) -> Bool {
 spec fn lets_lead_prevail(workflow: Workflow, steps: [Step]) -> Bool {
   every step in steps {
     if workflow.lead == step.event.desk and not is_disputed(steps, step.event) {
-      step.overruling is none and match step.event.action {
-        :open(chosen) | :prioritize(chosen) => step.priority == chosen
-        :move(move) => step.state == move.to
-        :reply | :answer => true
-      }
+      step.overruling is none
+        and (not chooses(step.event) or chosen_priority(step.event) == step.priority)
+        and if step.event.action is :move(move) { step.state == move.to } else { true }
     }
   }
 }
@@ -266,7 +263,7 @@ spec fn lead_holds(workflow: Workflow, steps: [Step], since: Int, now: Int) -> B
   choice = steps[since].event
   is_left_alone = every i in since + 1..now + 1 { not takes_over(steps[i].event, choice) }
   if workflow.lead == choice.desk and chooses(choice) and is_left_alone {
-    names(choice, steps[now].priority)
+    chosen_priority(choice) == steps[now].priority
   } else {
     true
   }
@@ -274,12 +271,8 @@ spec fn lead_holds(workflow: Workflow, steps: [Step], since: Int, now: Int) -> B
 
 // A later choice of the lead's own takes over too, and is then kept in its turn.
 spec fn takes_over(event: Event, choice: Event) -> Bool {
-  event.action is :open(wanted) | :prioritize(wanted)
-    and (event.desk == choice.desk or (event.saw(choice) and not names(choice, wanted)))
-}
-
-spec fn names(event: Event, priority: Priority) -> Bool {
-  event.action is :open(chosen) | :prioritize(chosen) and chosen == priority
+  asks_for_another = event.saw(choice) and chosen_priority(event) != chosen_priority(choice)
+  chooses(event) and (event.desk == choice.desk or asks_for_another)
 }
 
 spec fn has_only_unopposed_stops(events: [Event], steps: [Step]) -> Bool {
