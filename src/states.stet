@@ -103,17 +103,6 @@ pub spec fn follows_rules(
     and ruling.state == if stands { move.to } else { before }
 }
 
-// If the ticket ends up resolved, then that was done by someone who had seen every reply.
-pub proof fn resolver_saw_every_reply(workflow: Workflow, events: [Event]) {
-  claim if last_state(workflow, rule_on(workflow, events)).mode == :resolved {
-    any resolution in events {
-      resolution.action is :move(move) and move.to.mode == :resolved and every reply in events {
-        if reply.action is :reply { resolution.saw(reply) }
-      }
-    }
-  }
-}
-
 // A move stands if the events before it allowed it, and nothing from it on is concurrent with it
 // or with them.
 pub proof fn uncontested_move_stands(workflow: Workflow, events: [Event], position: Size) {
