@@ -35,7 +35,7 @@ fn which_saw_earlier_runners(events: [Event]) -> List<Bool> {
   claim every i in 0..events.size { result[i] == saw_runners(events[i], events, i) }
 
   // Whoever saw a desk's latest runner saw its others too.
-  var answers = List<Bool>(), latest = List<Size>()
+  var saw_earlier = List<Bool>(), latest = List<Size>()
   for position, event in events {
     invariant every runner in latest { runner < position and runs(events[runner]) }
     invariant every i in 0..position {
@@ -44,14 +44,14 @@ fn which_saw_earlier_runners(events: [Event]) -> List<Bool> {
       }
     }
 
-    answers.push(latest.all(runner => event.saw(events[runner])))
+    saw_earlier.push(latest.all(runner => event.saw(events[runner])))
     if event.action.runs_clock() {
       latest.retain(runner => not is_as_recent(event, events[runner]))
       latest.push(position)
     }
   }
 
-  answers
+  saw_earlier
 }
 
 fn is_as_recent(event: Event, other: Event) -> Bool {
@@ -62,7 +62,7 @@ fn which_later_runners_saw(events: [Event]) -> List<Bool> {
   claim result.size == events.size
   claim every i in 0..events.size { result[i] == runners_saw(events, i + 1, events[i]) }
 
-  var answers = List.filled(events.size, true)
+  var seen_later = List.filled(events.size, true)
   var seen_by_all: Version? = none  // none until there's a runner
   for position, event in reverse events {
     invariant every other in events {
@@ -70,7 +70,7 @@ fn which_later_runners_saw(events: [Event]) -> List<Bool> {
         == if seen_by_all is some(version) { other.is_in(version) } else { true }
     }
 
-    answers[position] = if seen_by_all is some(version) { event.is_in(version) } else { true }
+    seen_later[position] = if seen_by_all is some(version) { event.is_in(version) } else { true }
     if not event.action.runs_clock() { continue }
     if edit seen_by_all is some(version) {
       keep_common(edit version, event.seen)
@@ -79,7 +79,7 @@ fn which_later_runners_saw(events: [Event]) -> List<Bool> {
     }
   }
 
-  answers
+  seen_later
 }
 
 // The rest of this file defines the terms that the claims use.

@@ -45,7 +45,7 @@ pub fn merge(workflow: Workflow, calendar: Calendar, history: History, now: Minu
   claim if result is some(merged) { lets_lead_prevail(workflow, merged.steps) }
 
   // The lead's priority lasts for as long as nobody who has seen it asks for a different one.
-  claim if result is some(merged) { keeps_leads_priority(workflow, merged.steps) }
+  claim if result is some(merged) { leads_choices_last(workflow, merged.steps) }
 
   // The deadline is missed in the first late minute of its life, under the priority then in force.
   claim if result is some(merged) { has_first_miss(calendar, merged, now) }
@@ -251,15 +251,15 @@ spec fn lets_lead_prevail(workflow: Workflow, steps: [Step]) -> Bool {
   }
 }
 
-spec fn keeps_leads_priority(workflow: Workflow, steps: [Step]) -> Bool {
+spec fn leads_choices_last(workflow: Workflow, steps: [Step]) -> Bool {
   every now in 0..steps.size {
-    every since in 0..now + 1 { lead_holds(workflow, steps, since, now) }
+    every since in 0..now + 1 { holds_until_takeover(workflow, steps, since, now) }
   }
 }
 
 // If the lead chose a priority at `since`, and nothing has taken over by `now`, it's still in
 // force.
-spec fn lead_holds(workflow: Workflow, steps: [Step], since: Int, now: Int) -> Bool {
+spec fn holds_until_takeover(workflow: Workflow, steps: [Step], since: Int, now: Int) -> Bool {
   choice = steps[since].event
   is_left_alone = every i in since + 1..now + 1 { not takes_over(steps[i].event, choice) }
   if workflow.lead == choice.desk and chooses(choice) and is_left_alone {
@@ -361,16 +361,16 @@ proof fn rulings_keep_the_rules(workflow: Workflow, history: History, steps: [St
   claim runs_through_disagreement(steps)
   claim keeps_informed_choices(steps)
   claim lets_lead_prevail(workflow, steps)
-  claim keeps_leads_priority(workflow, steps) by {
+  claim leads_choices_last(workflow, steps) by {
     prove every now in 0..steps.size {
-      every since in 0..now + 1 { lead_holds(workflow, steps, since, now) }
+      every since in 0..now + 1 { holds_until_takeover(workflow, steps, since, now) }
     } by {
-      lead_keeps_priority(workflow, history.events, steps, since, now)
+      priority_rule_needs_takeover(workflow, history.events, steps, since, now)
     }
   }
 }
 
-proof fn lead_keeps_priority(
+proof fn priority_rule_needs_takeover(
   workflow: Workflow,
   events: [Event],
   steps: [Step],
@@ -380,5 +380,5 @@ proof fn lead_keeps_priority(
   require 0 <= since <= now < steps.size and steps.size == events.size
   require every i, step in steps { step.event == events[i] }
   require has_right_priority(workflow, events, now, steps[now])
-  claim lead_holds(workflow, steps, since, now)
+  claim holds_until_takeover(workflow, steps, since, now)
 }
