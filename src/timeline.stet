@@ -141,8 +141,16 @@ fn life_size(phases: [Phase]) -> Size {
   min(last_unresolved + 2, phases.size)
 }
 
-// The rest of this file defines the terms that the claims use, and proves facts about them.
+// The rest of this file defines the terms that the claims use, and proves facts about them. It has
+// five sections: the whole history, states, priorities, the lead and minutes. Each begins with the
+// promises that `merge` makes, and goes on to their terms, and then to any lemmas.
+//
+// The proof follows the code. `steps_of` shows that each step follows the rules, `time_steps` that
+// the minutes are right, and `rulings_keep_the_rules` that the other promises follow.
 
+// ---- The whole history. Its lemmas join the other sections to `merge`.
+
+// Each event has one step, which follows the rules for states and for priorities.
 spec fn tells_history(workflow: Workflow, events: [Event], steps: [Step]) -> Bool {
   steps.size == events.size and every i, step in steps {
     step.event == events[i]
@@ -152,50 +160,41 @@ spec fn tells_history(workflow: Workflow, events: [Event], steps: [Step]) -> Boo
   }
 }
 
-spec fn state_before(workflow: Workflow, steps: [Step], position: Int) -> State {
-  if 0 < position <= steps.size { steps[position - 1].state } else { workflow.start }
+spec fn differ_only_in_minutes(a: [Step], b: [Step]) -> Bool {
+  a.size == b.size and every i in 0..a.size { a[i] == Step { ..b[i], minutes: a[i].minutes } }
 }
 
-spec fn ruling_of(step: Step) -> Ruling {
-  objection: Objection? = match step.overruling {
-    some(:kept_running(_)) => :kept_running
-    some(:not_allowed) => :not_allowed
-    some(:outranked(_)) | none => none
-  }
-
-  Ruling { state: step.state, objection }
-}
-
-spec fn names_true_opponent(events: [Event], position: Int, step: Step) -> Bool {
-  if step.overruling is some(:kept_running(by)) { opposes(events, by, position) } else { true }
-}
-
-spec fn has_right_priority(workflow: Workflow, events: [Event], position: Int, step: Step) -> Bool {
-  any source: Size {
-    takes_priority_from(workflow, events, position, step, source)
-  }
-}
-
-// A step has the priority in force, or the opening's if there's none yet. It's outranked exactly if
-// it chose another.
-spec fn takes_priority_from(
+// What was proved of the steps still holds once they have their minutes.
+proof fn minutes_change_no_ruling(
   workflow: Workflow,
   events: [Event],
-  position: Int,
-  step: Step,
-  source: Size,
-) -> Bool {
-  choice = events.get(source) else return false
-  is_before_opening = position < source and every i in 0..source { not chooses(events[i]) }
-  chose_another = chooses(step.event) and chosen_priority(step.event) != step.priority
-  (is_in_force(events, workflow.lead, position, source) or is_before_opening)
-    and chosen_priority(choice) == step.priority
-    and if step.overruling is some(:outranked(by)) {
-      chose_another and by == source
-    } else {
-      not chose_another
-    }
+  steps: [Step],
+  untimed: [Step],
+) {
+  require differ_only_in_minutes(steps, untimed)
+  require tells_history(workflow, events, untimed) and has_only_unopposed_stops(events, untimed)
+  claim tells_history(workflow, events, steps)
+  claim has_only_unopposed_stops(events, steps)
 }
+
+// The rules for single steps add up to `merge`'s promises about states, priorities and the lead.
+proof fn rulings_keep_the_rules(workflow: Workflow, history: History, steps: [Step]) {
+  require tells_history(workflow, history.events, steps)
+  require has_only_unopposed_stops(history.events, steps)
+  claim hides_no_reply(steps)
+  claim runs_through_disagreement(steps)
+  claim keeps_informed_choices(steps)
+  claim lets_lead_prevail(workflow, steps)
+  claim leads_choices_last(workflow, steps) by {
+    prove every now in 0..steps.size {
+      every since in 0..now + 1 { holds_until_takeover(workflow, steps, since, now) }
+    } by {
+      priority_rule_needs_takeover(workflow, history.events, steps, since, now)
+    }
+  }
+}
+
+// ---- States: which moves stand, and when the clock stops. The rules are in states.stet.
 
 // If the ticket ends up resolved, that's by a resolution that stands, and had seen every reply.
 spec fn hides_no_reply(steps: [Step]) -> Bool {
@@ -233,6 +232,38 @@ spec fn is_disputed(steps: [Step], event: Event) -> Bool {
   }
 }
 
+// Whenever the clock is stopped, a move stopped it that stands, and that nobody disagreed with.
+spec fn has_only_unopposed_stops(events: [Event], steps: [Step]) -> Bool {
+  every i, step in steps {
+    if step.state.mode != :running {
+      any stop in 0..i + 1 {
+        holds_clock(events, stop, i, step.state) and ruling_of(steps[stop]).objection is none
+      }
+    }
+  }
+}
+
+spec fn state_before(workflow: Workflow, steps: [Step], position: Int) -> State {
+  if 0 < position <= steps.size { steps[position - 1].state } else { workflow.start }
+}
+
+spec fn ruling_of(step: Step) -> Ruling {
+  objection: Objection? = match step.overruling {
+    some(:kept_running(_)) => :kept_running
+    some(:not_allowed) => :not_allowed
+    some(:outranked(_)) | none => none
+  }
+
+  Ruling { state: step.state, objection }
+}
+
+spec fn names_true_opponent(events: [Event], position: Int, step: Step) -> Bool {
+  if step.overruling is some(:kept_running(by)) { opposes(events, by, position) } else { true }
+}
+
+// ---- Priorities: which one a step has. The rules are in priorities.stet.
+
+// A choice stands if its desk had seen every earlier event.
 spec fn keeps_informed_choices(steps: [Step]) -> Bool {
   every i, step in steps {
     if chooses(step.event) and every earlier in 0..i { step.event.saw(steps[earlier].event) } {
@@ -241,6 +272,36 @@ spec fn keeps_informed_choices(steps: [Step]) -> Bool {
   }
 }
 
+spec fn has_right_priority(workflow: Workflow, events: [Event], position: Int, step: Step) -> Bool {
+  any source: Size {
+    takes_priority_from(workflow, events, position, step, source)
+  }
+}
+
+// A step has the priority in force, or the opening's if there's none yet. It's outranked exactly if
+// it chose another.
+spec fn takes_priority_from(
+  workflow: Workflow,
+  events: [Event],
+  position: Int,
+  step: Step,
+  source: Size,
+) -> Bool {
+  choice = events.get(source) else return false
+  is_before_opening = position < source and every i in 0..source { not chooses(events[i]) }
+  chose_another = chooses(step.event) and chosen_priority(step.event) != step.priority
+  (is_in_force(events, workflow.lead, position, source) or is_before_opening)
+    and chosen_priority(choice) == step.priority
+    and if step.overruling is some(:outranked(by)) {
+      chose_another and by == source
+    } else {
+      not chose_another
+    }
+}
+
+// ---- The lead: what a lead desk can count on.
+
+// The lead's action stands, and takes effect at once, unless it stops a clock that's in dispute.
 spec fn lets_lead_prevail(workflow: Workflow, steps: [Step]) -> Bool {
   every step in steps {
     if workflow.lead == step.event.desk and not is_disputed(steps, step.event) {
@@ -251,6 +312,7 @@ spec fn lets_lead_prevail(workflow: Workflow, steps: [Step]) -> Bool {
   }
 }
 
+// Each priority that the lead chose is in force at every step until something takes over.
 spec fn leads_choices_last(workflow: Workflow, steps: [Step]) -> Bool {
   every now in 0..steps.size {
     every since in 0..now + 1 { holds_until_takeover(workflow, steps, since, now) }
@@ -269,40 +331,30 @@ spec fn holds_until_takeover(workflow: Workflow, steps: [Step], since: Int, now:
   }
 }
 
-// A later choice of the lead's own takes over too, and is then kept in its turn.
+// A later choice of the lead's own takes over too, and is then kept in its turn. This is kept
+// apart from `priorities.replaces`, which is the rule that it checks.
 spec fn takes_over(event: Event, choice: Event) -> Bool {
   asks_for_another = event.saw(choice) and chosen_priority(event) != chosen_priority(choice)
   chooses(event) and (event.desk == choice.desk or asks_for_another)
 }
 
-spec fn has_only_unopposed_stops(events: [Event], steps: [Step]) -> Bool {
-  every i, step in steps {
-    if step.state.mode != :running {
-      any stop in 0..i + 1 {
-        holds_clock(events, stop, i, step.state) and ruling_of(steps[stop]).objection is none
-      }
-    }
-  }
+// The rule for priorities can only end the lead's choice by a takeover.
+proof fn priority_rule_needs_takeover(
+  workflow: Workflow,
+  events: [Event],
+  steps: [Step],
+  since: Int,
+  now: Int,
+) {
+  require 0 <= since <= now < steps.size and steps.size == events.size
+  require every i, step in steps { step.event == events[i] }
+  require has_right_priority(workflow, events, now, steps[now])
+  claim holds_until_takeover(workflow, steps, since, now)
 }
 
-// A life goes on until now, unless it ends with a run of resolved steps. Then the first ends it.
-spec fn end_of_life(steps: [Step], now: Int) -> Int {
-  last = steps.last() else return now
-  if last.state.mode == :resolved {
-    end_of_life(steps[..steps.size - 1], last.event.at)
-  } else {
-    now
-  }
-}
+// ---- Minutes: a ticket's life, its tally and its deadline. The rules are in clock.stet.
 
-spec fn phases_of(steps: [Step]) -> [Phase] {
-  steps.map(step => Phase {
-    since: step.event.at,
-    mode: step.state.mode,
-    promise: step.priority.promise,
-  })
-}
-
+// The running and paused minutes add up to the life's working minutes, and each step has its share.
 spec fn counts_each_minute_once(calendar: Calendar, merged: Timeline, now: Int) -> Bool {
   steps = merged.steps
   first = steps.first() else return false
@@ -318,16 +370,32 @@ spec fn counts_each_minute_once(calendar: Calendar, merged: Timeline, now: Int) 
     }
 }
 
+// The miss is the life's first late minute, if it has one, and names the step then in force.
 spec fn has_first_miss(calendar: Calendar, merged: Timeline, now: Int) -> Bool {
   phases = phases_of(merged.steps)
   is_first_late(calendar, phases, end_of_life(merged.steps, now), merged.tally.miss?.at)
     and if merged.tally.miss is some(miss) { is_in_its_phase(phases, miss) } else { true }
 }
 
-spec fn differ_only_in_minutes(a: [Step], b: [Step]) -> Bool {
-  a.size == b.size and every i in 0..a.size { a[i] == Step { ..b[i], minutes: a[i].minutes } }
+spec fn phases_of(steps: [Step]) -> [Phase] {
+  steps.map(step => Phase {
+    since: step.event.at,
+    mode: step.state.mode,
+    promise: step.priority.promise,
+  })
 }
 
+// A life goes on until now, unless it ends with a run of resolved steps. Then the first ends it.
+spec fn end_of_life(steps: [Step], now: Int) -> Int {
+  last = steps.last() else return now
+  if last.state.mode == :resolved {
+    end_of_life(steps[..steps.size - 1], last.event.at)
+  } else {
+    now
+  }
+}
+
+// `size` is what `life_size` returns.
 proof fn life_ends_at(steps: [Step], size: Int, now: Int) {
   require 0 < size <= steps.size
   require size == steps.size or every i in size - 1..steps.size { steps[i].state.mode == :resolved }
@@ -340,45 +408,4 @@ proof fn life_ends_at(steps: [Step], size: Int, now: Int) {
   if size < steps.size {
     life_ends_at(steps[..steps.size - 1], size, steps[steps.size - 1].event.at)
   }
-}
-
-proof fn minutes_change_no_ruling(
-  workflow: Workflow,
-  events: [Event],
-  steps: [Step],
-  untimed: [Step],
-) {
-  require differ_only_in_minutes(steps, untimed)
-  require tells_history(workflow, events, untimed) and has_only_unopposed_stops(events, untimed)
-  claim tells_history(workflow, events, steps)
-  claim has_only_unopposed_stops(events, steps)
-}
-
-proof fn rulings_keep_the_rules(workflow: Workflow, history: History, steps: [Step]) {
-  require tells_history(workflow, history.events, steps)
-  require has_only_unopposed_stops(history.events, steps)
-  claim hides_no_reply(steps)
-  claim runs_through_disagreement(steps)
-  claim keeps_informed_choices(steps)
-  claim lets_lead_prevail(workflow, steps)
-  claim leads_choices_last(workflow, steps) by {
-    prove every now in 0..steps.size {
-      every since in 0..now + 1 { holds_until_takeover(workflow, steps, since, now) }
-    } by {
-      priority_rule_needs_takeover(workflow, history.events, steps, since, now)
-    }
-  }
-}
-
-proof fn priority_rule_needs_takeover(
-  workflow: Workflow,
-  events: [Event],
-  steps: [Step],
-  since: Int,
-  now: Int,
-) {
-  require 0 <= since <= now < steps.size and steps.size == events.size
-  require every i, step in steps { step.event == events[i] }
-  require has_right_priority(workflow, events, now, steps[now])
-  claim holds_until_takeover(workflow, steps, since, now)
 }
