@@ -45,7 +45,7 @@ pub fn merge(workflow: Workflow, calendar: Calendar, history: History, now: Minu
   claim if result is some(merged) { lets_lead_prevail(workflow, merged.steps) }
 
   // The lead's priority lasts for as long as nobody who has seen it asks for a different one.
-  claim if result is some(merged) { leads_choices_last(workflow, merged.steps) }
+  claim if result is some(merged) { keeps_leads_choices(workflow, merged.steps) }
 
   // The deadline is missed in the first late minute of its life, under the priority then in force.
   claim if result is some(merged) { has_first_miss(calendar, merged, now) }
@@ -185,7 +185,7 @@ proof fn rulings_keep_the_rules(workflow: Workflow, history: History, steps: [St
   claim runs_through_disagreement(steps)
   claim keeps_informed_choices(steps)
   claim lets_lead_prevail(workflow, steps)
-  claim leads_choices_last(workflow, steps) by {
+  claim keeps_leads_choices(workflow, steps) by {
     prove every now in 0..steps.size {
       every since in 0..now + 1 { holds_until_takeover(workflow, steps, since, now) }
     } by {
@@ -313,7 +313,7 @@ spec fn lets_lead_prevail(workflow: Workflow, steps: [Step]) -> Bool {
 }
 
 // Each priority that the lead chose is in force at every step until something takes over.
-spec fn leads_choices_last(workflow: Workflow, steps: [Step]) -> Bool {
+spec fn keeps_leads_choices(workflow: Workflow, steps: [Step]) -> Bool {
   every now in 0..steps.size {
     every since in 0..now + 1 { holds_until_takeover(workflow, steps, since, now) }
   }
