@@ -1,33 +1,65 @@
 # ticket-clocks
 
-Service desks act on the same tickets while they can't hear each other. Each desk merges everyone's
-pauses, priority changes and resolutions into one history, and works out how many working minutes
-count against the promised deadline, and how long the customer waited for each answer. This command
-plays a scenario on such desks, over a simulated network that delays, loses and repeats messages and
-crashes desks, and prints what they agree on.
+Service desks sometimes act on the same ticket while they can't hear each other. This program shows what
+they agree on afterward: one history for each ticket, the working minutes that count against its promised
+deadline, and how long the customer waited for each answer. You describe the desks and what they do in a
+*scenario*, and it plays that over a simulated network, which can delay, lose and repeat messages and
+crash desks.
+
+## An example
+
+In examples/missed-reply.txt, a ticket is promised a resolution within 120 working minutes. The customer
+replies to the south desk while that's cut off, and north resolves the ticket without knowing.
+
+    desks north south
+    hours mon-fri 09:00-17:00
+    priority normal 120
+    state active running
+    state done resolved
+    move resolve from active to done
+
+    2027-01-11 09:00 north open T-1 normal
+    2027-01-11 09:10 south disconnect
+    2027-01-11 09:30 south reply T-1
+    2027-01-11 10:00 north resolve T-1
+    2027-01-11 12:00 end
+
+Build the program, and run it on that file:
 
     stet build
-    tmp/main examples/three-desks.txt
-    tmp/main examples/bad-network.txt --seed 7
+    tmp/main examples/missed-reply.txt
 
-The first prints, among other things:
+It prints this report:
 
-    Ticket T-2: active, urgent
+    Ticket T-1: active, normal
       Timeline
-        Fri 2027-01-08 15:45  london  open normal          active  normal  running 55 min
-        Fri 2027-01-08 16:40  london  pause (overruled)    active  normal  running 40 min
-        Mon 2027-01-11 09:20  leeds   priority urgent      active  urgent  running 20 min
-        Mon 2027-01-11 09:40  leeds   reply                active  urgent  running 25 min
-        Mon 2027-01-11 10:05  dublin  resolve (overruled)  active  urgent  running 115 min
+        Mon 2027-01-11 09:00  north  open normal          active  normal  running 30 min
+        Mon 2027-01-11 09:30  south  reply                active  normal  running 30 min
+        Mon 2027-01-11 10:00  north  resolve (overruled)  active  normal  running 120 min
       Overruled
-        Fri 2027-01-08 16:40  london  pause    hadn't seen 'reply' at leeds, Mon 2027-01-11 09:40
-        Mon 2027-01-11 10:05  dublin  resolve  hadn't seen 'reply' at leeds, Mon 2027-01-11 09:40
-      Working minutes: 255 running, 0 paused
-      Deadline: MISSED at Mon 2027-01-11 09:45 (urgent allows 120 min)
+        Mon 2027-01-11 10:00  north  resolve  hadn't seen 'reply' at south, Mon 2027-01-11 09:30
+      Working minutes: 180 running, 0 paused
+      Deadline: MISSED at Mon 2027-01-11 11:00 (normal allows 120 min)
 
-With no file it reads standard input. The same scenario and seed always give the same report. It
-exits with 0 even if a deadline was missed, with 2 for a mistake in the input, and with 3 if the
+    1 ticket, 1 missed deadline. Every desk agrees.
+    Network: 17 messages sent, 2 lost, 0 repeated; 0 crashes.
+
+Each line of the timeline has an action, the ticket's state and priority after it, and the working minutes
+until the next line or the end. North's resolution is *overruled*, which means that it stays in the history
+but doesn't get what it asked for. North hadn't seen the reply, so the ticket stays open, and its clock
+runs past the deadline.
+
+## Running it
+
+The command is `tmp/main [FILE] [--seed N]`. With no file it reads standard input. The seed chooses the
+network's faults, and is 1 by default. The same scenario and seed always give the same report.
+
+It exits with 0 even if a deadline was missed, with 2 for a mistake in the input, and with 3 if the
 report can't be written. A closed pipe, as with `| head`, ends it quietly with 141.
+
+There are more scenarios in examples/, each beside its report. In three-desks.txt, three desks pause, raise
+and resolve the same tickets. lead.txt has a lead desk, waits.txt has promises of an answer, and
+bad-network.txt has every kind of fault.
 
 ## Scenarios
 
@@ -64,6 +96,8 @@ last line are required.
     2027-01-11 11:20 north answer T-1      # this desk writes to the customer
     2027-01-13 17:00 end
 
+`lead` comes at most once, after `desks`, and names one declared desk.
+
 A comment begins with a # that starts a line or stands alone. A no-break space, or any other Unicode
 space separator, counts as a plain space. On the `desks` line, **every other word before the comment is a
 desk**. A desk's name that contains #, or begins with ASCII punctuation as `//` does, is a mistake.
@@ -77,68 +111,48 @@ So long as no message has been lost and no desk has crashed, every desk has hear
 longest delay has passed. At the end the clocks stop, every fault is mended, and the desks finish
 exchanging what they know.
 
-## How actions are merged
+## The rules
 
 Two actions are *concurrent* if neither desk had heard of the other's. A desk *refuses* an action that
-its own view of the ticket doesn't allow. The rest are replayed in time order, and one that's
-*overruled* doesn't set the state or the priority that it asked for. It still counts against others: an
-overruled move can overrule a pause, and an outranked priority returns if its rival is taken back.
+its own view of the ticket doesn't allow, even if it's the lead desk. The rest are replayed in time order.
+One that's overruled doesn't set the state or the priority that it asked for, so an overruled pause stops
+no minutes at all. NOTES.md has the finer points.
 
-- A pause or a resolution is overruled by a concurrent reply, or a concurrent move to a running state.
-- A move is also overruled if the workflow doesn't allow it from the merged state, unless it restarts
-  a stopped clock or was made at the lead desk.
+### States
+
+- A pause or a resolution is overruled by a concurrent reply, or a concurrent move to a running state,
+  even one that changed nothing or was itself overruled. **That holds for the lead desk too,** which has
+  to make its move again once it has heard. No desk can hide a reply, or stop a clock that another ran.
+- Any other move at the lead desk takes the ticket to its target, whatever the merged state is. An earlier
+  action keeps its effect until then, and later moves are judged from the state that the lead left.
+- Another desk's move is also overruled if the workflow doesn't allow it from the merged state, unless it
+  restarts a stopped clock.
 - A reply is never refused or overruled. It restarts a stopped clock, and so reopens a resolved ticket.
 - An answer is allowed in any state. It changes no state, overrules nothing and is never overruled.
-- A priority replaces those that its desk had seen, except a choice of the lead desk's that it agrees
-  with. Of those that are left, the lead's wins, or else the shortest promise of a resolution.
-- A deadline is missed in the first minute that leaves an unresolved ticket charged more than its
-  priority then promises.
 
-NOTES.md has the finer points. A desk's rules are in src/node.stet, src/replica.stet and
-src/timeline.stet, and do no input or output.
+### Priorities
 
-## The lead desk
+- A choice of priority replaces those that its desk had seen, the lead's included. But another desk that
+  chooses the same priority as the lead leaves the lead's choice in place. It still replaces the others
+  that it had seen, and counts as a choice of its own.
+- Of the choices that are left, the lead's is in force, whatever it promises, so it's never overruled.
+  If the lead has none left, the shortest promise of a resolution wins, or the earliest of several.
+- A choice that loses as it's made is *outranked*, which is one way to be overruled. One that takes effect
+  holds until it's replaced or beaten, keeps any miss that it caused, and isn't listed as overruled.
+- A choice that lost competes again if its rival is replaced by a desk that never saw the loser. It can
+  then outrank the replacement, or cause a miss, even if it's listed as overruled.
+- Once the lead's choice has been replaced, another desk can't bring it back by choosing the same priority.
 
-`lead north` names the desk whose decisions prevail. It's optional, comes once and after `desks`, and
-names one declared desk. In `tmp/main examples/lead.txt`, south is cut off, and the workflow can't
-resolve a ticket that's on hold:
+### Deadlines
 
-    Ticket T-1: done, low
-      Timeline
-        Mon 2027-01-11 09:00  north  open normal                  active  normal  running 20 min
-        Mon 2027-01-11 09:20  north  priority low                 active  low     running 10 min
-        Mon 2027-01-11 09:30  south  priority urgent (overruled)  active  low     running 10 min
-        Mon 2027-01-11 09:40  south  hold                         vendor  low     paused 20 min
-        Mon 2027-01-11 10:00  north  resolve                      done    low
-      Overruled
-        Mon 2027-01-11 09:30  south  priority urgent  outranked by 'priority low' at north, Mon 2027-01-11 09:20
+A deadline is missed in the first minute that leaves an unresolved ticket charged more than its priority
+then promises. Only working minutes in a running state are charged. For a deadline, as for a wait below,
+using exactly the promised minutes meets the promise, and a longer promise doesn't undo a miss.
 
-- The lead's move takes the ticket to its target, even if the workflow doesn't allow that from the
-  merged state. An earlier action keeps its effect until then, and other desks' later moves are judged
-  from the state that the lead left. The lead still refuses what its own view doesn't allow.
-- **The lead's pause or resolution is still overruled by a concurrent reply, or a concurrent move to a
-  running state.** No desk can hide a customer's reply, or stop a clock that another desk ran.
-- The lead's priority is never overruled, whatever it promises. A concurrent one that was chosen
-  earlier holds until then, and keeps any miss that it caused. A different one that's chosen later is
-  outranked.
-- Any desk that has seen the lead's priority can replace it with a different one. If another desk does,
-  the choices that remain compete by their promises, and choosing the lead's priority again doesn't bring
-  the lead's choice back.
-- Another desk that chooses the same priority as the lead leaves the lead's choice in place. It still
-  replaces the others that it had seen, and counts as a choice of its own.
+### Waits for an answer
 
-## Waits for an answer
-
-If the priorities promise an answer, each ticket lists its waits. `tmp/main examples/waits.txt` prints:
-
-      Waits
-        Mon 2027-01-11 09:00  north  open normal  10 min  until 'ask' at north, Mon 2027-01-11 09:10     met
-        Mon 2027-01-11 10:00  south  reply        80 min  until 'answer' at north, Mon 2027-01-11 11:20  MISSED at Mon 2027-01-11 11:00 (normal allows 60 min)
-        Mon 2027-01-11 10:10  north  reply        15 min  until 'answer' at north, Mon 2027-01-11 10:25  met
-        Mon 2027-01-11 11:40  south  reply        20 min  unanswered                                     40 of 60 min left
-
-North hadn't heard of south's reply when it answered at 10:25, so that reply went on waiting. The
-report's last lines count the waits, apart from the deadlines: `4 waits, 1 missed, 1 unanswered.`
+If the priorities promise an answer, each ticket lists its waits, and the report's last lines count them
+apart from the deadlines. examples/waits.out shows both.
 
 - The customer's *messages* are a ticket's opening and its replies.
 - The *answers* are `answer`, any move to a resolved state, and the moves that `answers` lines list.
@@ -147,7 +161,7 @@ report's last lines count the waits, apart from the deadlines: `4 waits, 1 misse
   same answer share one wait, from the first of them. Unanswered ones share one, until the end.
 - A wait counts every working minute, even while the ticket is paused, but not the answer's own minute.
 - It's missed in the first of its minutes, working or not, that leaves it longer than the priority then
-  in force promises. Exactly the promised minutes is met, and a longer promise doesn't undo a miss.
+  in force promises.
 
 ## What's proved, and what's tested
 
@@ -155,7 +169,7 @@ The proofs cover the parts below, each by itself, and not the whole command. Tha
 hangs is only tested. An *event* is an action that a desk has recorded, and a ticket's *history* is its
 events in order.
 
-Proved of a ticket's timeline (`timeline.merge`), for any history:
+These are proved of a ticket's timeline (`timeline.merge`), for any history:
 - Each working minute of a ticket's life is counted once: as running if the clock ran in it, and
   otherwise as paused. A life goes from the first event to the resolution that lasts, or else to the
   scenario's end.
@@ -170,22 +184,23 @@ Proved of a ticket's timeline (`timeline.merge`), for any history:
 - The lead's priority stays in force until the lead chooses again, or a desk that has seen it chooses a
   different one. So repeating it while it's in force doesn't change the ticket's priority.
 - A deadline is missed in the first minute that leaves the unresolved ticket over its promise, and isn't
-  missed if there's no such minute.
+  missed if there's no such minute. The miss records the line and the promise that were then in force.
 
-Proved of a ticket's waits (`waits.measure`), for any timeline:
+These are proved of a ticket's waits (`waits.measure`), for any timeline:
 - Each message belongs to exactly one wait. That ends at the first answer whose desk had seen the
   message, and is unanswered only if there's none. Waits begin at their first messages, in that order.
 - A wait's length is its working minutes. It's missed in the first minute that leaves it longer than the
-  priority then in force allows, and isn't missed if there's no such minute.
+  priority then in force allows, and isn't missed if there's no such minute. The miss records that
+  priority's line and its promise.
 - A ticket that ends up resolved has no unanswered wait, so long as every move had seen its opening.
   That every move has is only tested.
 
-Proved of the calendar (`Office.calendar`), over the period that it's asked for:
+This is proved of the calendar (`Office.calendar`), over the period that it's asked for:
 - A minute is a working one exactly if its local time is within the office's hours, and not on a
   holiday. The proof takes each minute's offset from UTC, and the library's dates, as given. Those are
   only tested, around ten awkward changes of the clocks.
 
-Proved of one desk (`Replica`, `Node` and `History`):
+These are proved of one desk (`Replica`, `Node` and `History`):
 - It takes an action exactly if its own view of the ticket allows it, so it never refuses a reply. It
   saves the action as one new event, which counts as seen just the events that the desk held.
 - It never loses an event that it holds, even when it restarts from what it saved, and a repeated event
@@ -197,24 +212,24 @@ Proved of one desk (`Replica`, `Node` and `History`):
 - An allowed move isn't overruled if it had seen every earlier event, and every later event had seen
   both it and them. That seeing a move means seeing all that it had seen is only tested.
 
-Checked on every run, with a panic if it's false:
+These are checked on every run, with a panic if it's false:
 - Another desk's event goes after all that it saw, and ties with none. This is checked as each one is
   accepted, and the proofs about concurrent actions rely on it.
 - At the end, each desk works out each timeline itself, and they're all the same, whichever desk leads.
   The waits are worked out once, from that timeline, so they're the same for every desk too.
 
-Only tested:
-- That every action reaches every desk, despite faults. No proof says that a desk sends its news, or
-  takes in what a message brings. Nor does one cover the simulated network and crashes, or the openings
-  and replies that wait at a crashed desk. So "every reply" and "each message" above mean those that
-  reached the history.
-- That news takes no longer than the longest delay, if nothing is lost and no desk crashes.
-- The order of concurrent actions within a minute.
-- Reading a scenario, its local times and their offsets, and giving the proved parts the right workflow,
-  lead and period.
-- Printing the report, which works out its local times, the minutes that are left, the priority that's
-  named beside a missed deadline, and the totals. test/large.py works out the minutes, deadlines and
-  missed waits of 5,000 printed tickets again, with and without a lead.
+These are only tested:
+- Every action reaches every desk, despite faults. No proof says that a desk sends its news, or takes in
+  what a message brings. Nor does one cover the simulated network and crashes, or the openings and
+  replies that wait at a crashed desk. So "every reply" and "each message" above mean those that reached
+  the history.
+- News takes no longer than the longest delay, if nothing is lost and no desk crashes.
+- Concurrent actions within a minute are put in the order that NOTES.md gives.
+- A scenario is read correctly, with its local times and their offsets, and the proved parts are given the
+  right workflow, lead and period.
+- The report shows what the proved parts found, with the right local times, verdicts, minutes left and
+  totals. test/large.py works out the minutes, deadlines and missed waits of 5,000 printed tickets again,
+  with and without a lead.
 
 ## Speed
 
@@ -247,3 +262,12 @@ Three more things can take much memory from a small scenario:
   10,000 openings in one minute, spread over five desks, take 1 second and 280 MB under `delay 1-5` and
   `crashes 20% for 0`. 20,000 take 4 seconds and 1.1 GB.
 - The calendar, which lists every shift until the end. 24 a day until the year 9999 take 1.3 GB.
+
+## Working on the code
+
+`stet prove` checks the proofs, and `stet test --scripts` runs the tests. In src/, parser.stet reads a
+scenario, simulation.stet plays it, assessment.stet judges each ticket and report.stet puts that into
+words. A desk's own rules are in node.stet, replica.stet and timeline.stet, and do no input or output.
+
+Each module's tests are beside it, and the files whose names begin with `sample` have their shared helpers.
+The whole command is tested in src/main.tests and src/end_to_end/, and the built program in test/.

@@ -2,6 +2,9 @@
 // the command line, and end_to_end/ has a file for each other subject.
 import server/scenarios { CommandResult, run_command }
 
+const readme: Str = embed "../README.md"
+const missed_reply: Str = embed "../examples/missed-reply.txt"
+const missed_reply_report: Str = embed "../examples/missed-reply.out"
 const three_desks: Str = embed "../examples/three-desks.txt"
 const three_desks_report: Str = embed "../examples/three-desks.out"
 const bad_network: Str = embed "../examples/bad-network.txt"
@@ -32,9 +35,16 @@ pub fn expect_mistake(input: Str, message: Str, arguments: Str = "") {
 test "the examples print their reports" with scenarios {
   expect run_tool(arguments: "three-desks.txt", files: [("three-desks.txt", three_desks)])
     == CommandResult { stdout: three_desks_report }
+  expect_report(missed_reply, missed_reply_report)
   expect_report(bad_network, bad_network_report)
   expect run_tool(bad_network, "--seed 2").stdout != bad_network_report
   expect_report(waits, waits_report)
+}
+
+test "README.md shows its example's whole scenario and report" {
+  for line in (missed_reply + missed_reply_report).lines() {
+    expect line.is_empty() or readme.lines().has("    {line}")
+  }
 }
 
 test "input that can't be used exits with 2" with scenarios {
