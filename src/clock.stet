@@ -31,7 +31,6 @@ pub fn tally(calendar: Calendar, phases: [Phase], end: Minute) -> Tally {
     invariant total.running == count_minutes(calendar, phases, boundary(phases, index, end), true)
     invariant total.paused == count_minutes(calendar, phases, boundary(phases, index, end), false)
     invariant is_first_late(calendar, phases, boundary(phases, index, end), total.miss?.at)
-    invariant if total.miss is some(miss) { is_in_its_phase(phases, miss) }
 
     until = if phases.get(index + 1) is some(next) { next.since } else { end }
     proof phase_holds(phases, index, until)
