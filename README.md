@@ -123,8 +123,8 @@ no minutes at all. NOTES.md has the finer points.
 - A pause or a resolution is overruled by a concurrent reply, or a concurrent move to a running state,
   even one that changed nothing or was itself overruled. **That holds for the lead desk too,** which has
   to make its move again once it has heard. No desk can hide a reply, or stop a clock that another ran.
-- Any other move at the lead desk takes the ticket to its target, whatever the merged state is. An earlier
-  action keeps its effect until then, and later moves are judged from the state that the lead left.
+- Apart from that, a move at the lead desk takes the ticket to its target, whatever the merged state is.
+  An earlier action keeps its effect until then, and later moves are judged from where the lead left it.
 - Another desk's move is also overruled if the workflow doesn't allow it from the merged state, unless it
   restarts a stopped clock.
 - A reply is never refused or overruled. It restarts a stopped clock, and so reopens a resolved ticket.
@@ -137,8 +137,8 @@ no minutes at all. NOTES.md has the finer points.
   that it had seen, and counts as a choice of its own.
 - Of the choices that are left, the lead's is in force, whatever it promises, so it's never overruled.
   If the lead has none left, the shortest promise of a resolution wins, or the earliest of several.
-- A choice that loses as it's made is *outranked*, which is one way to be overruled. One that takes effect
-  holds until it's replaced or beaten, keeps any miss that it caused, and isn't listed as overruled.
+- A choice is overruled, or *outranked*, if a different priority is in force just after it. One that takes
+  effect holds until it's replaced or beaten, keeps any miss that it caused, and isn't listed as overruled.
 - A choice that lost competes again if its rival is replaced by a desk that never saw the loser. It can
   then outrank the replacement, or cause a miss, even if it's listed as overruled.
 - Once the lead's choice has been replaced, another desk can't bring it back by choosing the same priority.
